@@ -1,0 +1,1 @@
+// Measures tiny changes in seismic wave speed from background noise.

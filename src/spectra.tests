@@ -1,0 +1,70 @@
+import ./synthetic { add_tone, noise, small, window_size }
+
+fn small_analyzer() -> Analyzer { Analyzer.new(Layout.new(small, window_size)) }
+
+fn Analyzer.whiten(self, samples: [F32]) -> List<Complex> {
+  @whitened(@spectrum(detrended(samples)))
+}
+
+fn correlation_of(a: [F32], b: [F32]) -> List<F64> {
+  analyzer = small_analyzer()
+  (first, second) = (analyzer.whiten(a), analyzer.whiten(b))
+  analyzer.mean_correlation([SpectrumPair { first, second }])
+}
+
+test "detrending removes a line, and keeps the rest" {
+  expect detrended([1000.0, 1003.0, 1006.0, 1009.0]) == [0.0, 0.0, 0.0, 0.0]
+  expect detrended([1001.0, 1002.0, 1005.0, 1010.0]) == [1.0, -1.0, -1.0, 1.0]
+}
+
+test "whitening makes the middle of the band even, however loud one tone was" {
+  var samples = noise(1, window_size)
+  add_tone(edit samples, 0.7, 1000.0)
+  spectrum = small_analyzer().whiten(samples)
+  edge = spectrum.size / 10 + 1
+  for bin in spectrum[edge..spectrum.size - edge] { expect bin.magnitude().is_near(1.0, 1e-12) }
+  expect spectrum[0].magnitude() < 0.01 and spectrum[spectrum.size - 1].magnitude() < 0.01
+}
+
+test "silence stays silent" {
+  silence = List.filled(window_size, F32(7.0))
+  expect small_analyzer().whiten(silence).all(bin => bin.magnitude() == 0.0)
+}
+
+test "a window matches itself exactly at lag zero, whatever the gain" {
+  samples = noise(2, window_size)
+  gain = F32(each(1e-30, 1.0, 1e30))
+  correlation = correlation_of(samples, samples.map(x => x * gain))
+  expect correlation.size == 513 and correlation[256].is_near(1.0, 1e-9)
+}
+
+test "a wave that reaches the second station later peaks at a positive lag" {
+  delay = each(-20, 7, 40)
+  source = noise(3, 2 * window_size)
+  correlation = correlation_of(source[100..][..window_size], source[100 - delay..][..window_size])
+  expect correlation.find_max_by(x => x) == 256 + 4 * delay
+}
+
+test "a delay of nearly a whole window doesn't wrap around" {
+  var a = List.filled(window_size, F32(0.0)), b = List.filled(window_size, F32(0.0))
+  (a[20], b[window_size - 20]) = (1.0, 1.0)
+  expect correlation_of(a, b).all(x => x.abs() < 0.01)
+}
+
+test "a loud swell below the band barely changes a correlation" {
+  quiet = noise(4, window_size)
+  var loud = copy quiet
+  add_tone(edit loud, 0.1, 100.0)
+  expect correlation_of(quiet, loud)[256] > 0.9
+}
+
+test "the mean of two windows is halfway between them" {
+  analyzer = small_analyzer()
+  spectra = List.filled_by(4, seed => analyzer.whiten(noise(seed, window_size)))
+  one = SpectrumPair { first: spectra[0], second: spectra[1] }
+  other = SpectrumPair { first: spectra[2], second: spectra[3] }
+  (a, b) = (analyzer.mean_correlation([one]), analyzer.mean_correlation([other]))
+  for i, x in analyzer.mean_correlation([one, other]) {
+    expect x.is_near((a[i] + b[i]) / 2.0, 1e-12)
+  }
+}

@@ -1,0 +1,30 @@
+// Small made-up recordings, for the tests of other modules.
+
+import math { tau }
+import random
+
+import ./settings { Band, Settings }
+
+pub const window_size = 512
+
+// With these, a correlation has 4 points for each sample, and 256 on each side of zero.
+pub const small = Settings {
+  sample_rate: 4.0,
+  window_seconds: 128.0,
+  band: Band { low_hz: 0.4, high_hz: 1.0 },
+  max_lag_seconds: 16.0,
+  quake_ratio: 10.0,
+}
+
+// Returns white noise whose RMS is 1.
+pub fn noise(seed: Int, size: Size) -> List<F32> {
+  var rng = random.new(seed)
+  List.filled_by(size, _ => F32(rng.normal()))
+}
+
+// Adds a steady tone, at the sample rate of `small`.
+pub fn add_tone(edit samples: [F32], hz: F64, amplitude: F64) {
+  for i in 0..samples.size {
+    samples[i] += F32(amplitude * (tau * hz * F64(i) / small.sample_rate).sin())
+  }
+}

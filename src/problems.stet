@@ -1,12 +1,14 @@
 // Why a call was refused. A refused call changes nothing.
-pub table Problem | words: Str {
-  bad_day_size    | "a day must have from 1 to 2^40 samples"
-  bad_sample_rate | "sample_rate must be finite and above 0"
-  bad_window      | "window_seconds must be above 0, and no longer than the day"
-  bad_band        | "the band needs 1 / window_seconds <= low_hz < high_hz <= sample_rate / 2"
-  narrow_band     | "the band must be at least 1 / window_seconds wide"
-  bad_max_lag     | "max_lag_seconds must be above 0, and at most half of window_seconds"
-  bad_quake_ratio | "quake_ratio must be finite and above 1"
+pub table Problem    | words: Str {
+  bad_day_size       | "a day must have from 1 to 2^40 samples"
+  bad_sample_rate    | "sample_rate must be finite and above 0"
+  bad_window         | "window_seconds must be above 0, and no longer than the day"
+  bad_band           | "the band needs 1 / window_seconds <= low_hz < high_hz <= sample_rate / 2"
+  narrow_band        | "the band must be at least 1 / window_seconds wide"
+  bad_max_lag        | "max_lag_seconds must be above 0, and at most half of window_seconds"
+  bad_quake_ratio    | "quake_ratio must be finite and above 1"
+  wrong_sample_count | "a station must have as many samples as the day, with what's missing marked"
+  bad_gap            | "a gap must lie within the day"
 }
 
 // Returns the problem in words. There's nothing to free, and no zero byte at the end.

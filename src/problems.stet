@@ -9,6 +9,7 @@ pub table Problem    | words: Str {
   bad_quake_ratio    | "quake_ratio must be finite and above 1"
   wrong_sample_count | "a station must have as many samples as the day, with what's missing marked"
   bad_gap            | "a gap must lie within the day"
+  bad_ceiling        | "a ceiling must be above 0"
 }
 
 // Returns the problem in words. There's nothing to free, and no zero byte at the end.

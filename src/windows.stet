@@ -3,6 +3,7 @@
 import parallel
 
 import ./fft { Complex }
+import ./loudness { Loudness }
 import ./problems { Problem }
 import ./spectra { Analyzer }
 
@@ -15,13 +16,25 @@ pub data Recording {
   samples: [F32],
   // These may overlap, and be in any order.
   gaps: [Gap] = [],
+  // A swing above this, in the samples' units, is a large earthquake whatever the rest of the day
+  // is like. Without one, shaking that lasts for over half of the day passes as background.
+  ceiling: F64? = none,
 }
 
 // A flat window has the same value throughout, as from a dead sensor.
-pub type Reason = gap | flat
+pub type Reason = gap | earthquake | flat
 
 // A rejected window keeps no spectrum, so there's nothing of it that could be averaged.
 pub type Window = quiet(List<Complex>) | rejected(Reason)
+
+// A window that's whole and not flat. Whether it's quiet depends on the rest of the day. Its
+// loudness is taken twice, since ocean swell can hide an earthquake that swamps the band.
+data Candidate { raw: Loudness, in_band: Loudness, spectrum: List<Complex> }
+
+type Finding = candidate(Candidate) | rejected(Reason)
+
+// The highest peaks that aren't earthquakes.
+data Thresholds { raw: F64, in_band: F64 }
 
 // Whether any sample from `start` up to `end` is marked as a gap, or isn't a number.
 pub spec fn is_broken(recording: Recording, start: Int, end: Int) -> Bool {
@@ -38,15 +51,19 @@ pub fn screen(analyzer: Analyzer, recording: Recording) -> List<Window> fails Pr
 
   // A gap outside the day is probably in the wrong units, so the real one would be averaged.
   if not recording.gaps.all(gap => is_within(gap, day_size)) { fail :bad_gap }
+  if recording.ceiling is some(ceiling) and not ceiling > 0.0 { fail :bad_ceiling }
 
-  parallel.filled_by(analyzer.layout.window_count(), index => examine(analyzer, recording, index))
+  count = analyzer.layout.window_count()
+  findings = parallel.filled_by(count, index => examine(analyzer, recording, index))
+  thresholds = thresholds_for(findings, analyzer.layout.settings.quake_ratio)
+  findings.map(finding => judge(finding, thresholds, recording.ceiling))
 }
 
 fn is_within(gap: Gap, day_size: Size) -> Bool {
   0 <= gap.first <= day_size and 0 <= gap.count <= day_size - gap.first
 }
 
-fn examine(analyzer: Analyzer, recording: Recording, index: Int) -> Window {
+fn examine(analyzer: Analyzer, recording: Recording, index: Int) -> Finding {
   size = analyzer.layout.window_size
   (start, end) = (index * size, index * size + size)
   if has_gap(recording, start, end) { return :rejected(:gap) }
@@ -54,7 +71,11 @@ fn examine(analyzer: Analyzer, recording: Recording, index: Int) -> Window {
   samples = recording.samples[start..end]
   if samples.all(sample => sample == samples[0]) { return :rejected(:flat) }
 
-  :quiet(analyzer.whitened(analyzer.spectrum(spectra.detrended(samples))))
+  motion = spectra.detrended(samples)
+  raw = Loudness.of(motion)
+  spectrum = analyzer.spectrum(motion)
+  in_band = Loudness.of(analyzer.motion_in_band(spectrum))
+  :candidate(Candidate { raw, in_band, spectrum: analyzer.whitened(spectrum) })
 }
 
 fn has_gap(recording: Recording, start: Int, end: Int) -> Bool {
@@ -63,4 +84,37 @@ fn has_gap(recording: Recording, start: Int, end: Int) -> Bool {
 
   recording.gaps.any(gap => max(gap.first, start) < min(gap.first + gap.count, end))
     or not recording.samples[start..end].all(sample => sample.is_finite())
+}
+
+// Rejected windows are left out of the background, or a sensor that was dead for most of the day
+// would make an earthquake of everything else.
+fn thresholds_for(findings: [Finding], quake_ratio: F64) -> Thresholds {
+  var raw = List<Loudness>(), in_band = List<Loudness>()
+  for finding in findings {
+    if finding is :candidate(candidate) {
+      raw.push(candidate.raw)
+      in_band.push(candidate.in_band)
+    }
+  }
+
+  // With no candidates, nothing is compared with these.
+  if raw.is_empty() { return Thresholds { raw: 0.0, in_band: 0.0 } }
+
+  Thresholds {
+    raw: loudness.quake_threshold(raw, quake_ratio),
+    in_band: loudness.quake_threshold(in_band, quake_ratio),
+  }
+}
+
+fn judge(finding: Finding, thresholds: Thresholds, ceiling: F64?) -> Window {
+  match finding {
+    :rejected(reason) => :rejected(reason)
+    :candidate(candidate) if is_quiet(candidate, thresholds, ceiling) => :quiet(candidate.spectrum)
+    :candidate(_) => :rejected(:earthquake)
+  }
+}
+
+fn is_quiet(candidate: Candidate, thresholds: Thresholds, ceiling: F64?) -> Bool {
+  if ceiling is some(highest) and not candidate.raw.peak <= highest { return false }
+  candidate.raw.peak <= thresholds.raw and candidate.in_band.peak <= thresholds.in_band
 }

@@ -1,5 +1,5 @@
 import ./settings { Layout }
-import ./synthetic { noise, small, window_size }
+import ./synthetic { add_tone, noise, small, window_size }
 
 const day_size = 5 * window_size
 
@@ -59,4 +59,64 @@ test "a recording of another length is refused" {
   analyzer = Analyzer.new(Layout.new(small, day_size))
   samples = noise(1, each(0, day_size - 1, day_size + 1))
   expect screen(analyzer, Recording { samples }) fails :wrong_sample_count
+}
+
+test "an earthquake rejects the windows that it shakes" {
+  var samples = noise(2, day_size)
+  add_tone(edit samples[1000..1100], each(0.1, 0.7, 1.7), 50.0)
+  expect verdicts(Recording { samples }) == "qeeqq"
+}
+
+test "a spike is found even at the edge of a window, where it's faded" {
+  var samples = noise(3, day_size)
+  samples[each(512, 800, 1023)] = F32(each(-20.0, 20.0, 3e38))
+  expect verdicts(Recording { samples }) == "qeqqq"
+}
+
+test "an earthquake is found under a swell that's louder than it is" {
+  var samples = noise(4, day_size)
+  add_tone(edit samples, 0.1, 50.0)
+  expect verdicts(Recording { samples }) == "qqqqq"
+  add_tone(edit samples[1536 + each(20, 250, 450)..][..40], 0.7, 20.0)
+  expect verdicts(Recording { samples }) == "qqqeq"
+}
+
+test "an earthquake is found when it fills whole windows" {
+  var samples = noise(5, day_size)
+  add_tone(edit samples[..2 * window_size], 0.7, 50.0)
+  expect verdicts(Recording { samples }) == "eeqqq"
+}
+
+test "an earthquake is found in the day's only whole window" {
+  var samples = noise(6, day_size)
+  add_tone(edit samples[200..300], 0.7, 50.0)
+  gaps = [Gap { first: window_size, count: 4 * window_size }]
+  expect verdicts(Recording { samples, gaps }) == "egggg"
+}
+
+test "shaking that lasts most of the day takes a ceiling to find" {
+  var samples = noise(7, day_size)
+  add_tone(edit samples[window_size..], 0.7, 50.0)
+  expect verdicts(Recording { samples }) == "qqqqq"
+  expect verdicts(Recording { samples, ceiling: 10.0 }) == "qeeee"
+}
+
+test "what fills a gap doesn't count toward the background" {
+  var samples = noise(8, day_size)
+  add_tone(edit samples[..3 * window_size], 0.7, 1e6)
+  add_tone(edit samples[2200..2300], 0.7, 50.0)
+  gaps = [Gap { first: 0, count: 3 * window_size }]
+  expect verdicts(Recording { samples, gaps }) == "gggqe"
+}
+
+test "an offset and a drift aren't an earthquake, and don't hide one" {
+  var samples = noise(9, day_size)
+  for i in 0..day_size { samples[i] += F32(100_000 + 5 * i) }
+  samples[0] += 20.0
+  expect verdicts(Recording { samples, ceiling: 10.0 }) == "eqqqq"
+}
+
+test "a ceiling that nothing could be under is refused" {
+  ceiling = each(0.0, -1.0, F64.nan())
+  expect verdicts(Recording { samples: noise(1, day_size), ceiling }) fails :bad_ceiling
 }

@@ -10,6 +10,7 @@ pub table Problem    | words: Str {
   wrong_sample_count | "a station must have as many samples as the day, with what's missing marked"
   bad_gap            | "a gap must lie within the day"
   bad_ceiling        | "a ceiling must be above 0"
+  unknown_station    | "no station has that number"
 }
 
 // Returns the problem in words. There's nothing to free, and no zero byte at the end.

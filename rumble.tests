@@ -1,0 +1,115 @@
+import ./src/settings { Band }
+import ./src/synthetic { add_tone, noise, small, window_size }
+import ./src/tally { Rejected }
+import ./src/windows { Gap }
+
+const day_size = 7 * window_size
+
+fn correlate_two(first: Recording, second: Recording) -> Stack {
+  var day = Day.new(small, first.samples.size)
+  expect day.add_station(first) == 0 and day.add_station(second) == 1
+  day.correlate(0, 1)
+}
+
+test "averaging brings out a wave that the stations share" {
+  source = noise(1, day_size + 10)
+  local = noise(2, day_size)
+  later = List.filled_by(day_size, i => source[i] + 2.0 * local[i])
+  stack = correlate_two(Recording { samples: source[10..] }, Recording { samples: later })
+  expect stack.windows == Tally { offered: 7, used: 7 } and stack.band == small.band
+
+  peak = stack.values.find_max_by(x => x) else panic("the stack has values")
+  expect F64(peak - stack.values.size / 2) * stack.lag_step_seconds == 2.5
+}
+
+test "swapping the stations mirrors the stack" {
+  (a, b) = (noise(1, day_size), noise(2, day_size))
+  forward = correlate_two(Recording { samples: a }, Recording { samples: b })
+  backward = correlate_two(Recording { samples: b }, Recording { samples: a })
+  for i, x in forward.values.reversed() { expect x.is_near(backward.values[i], 1e-12) }
+}
+
+test "a station may be paired with itself" {
+  var day = Day.new(small, day_size)
+  station = day.add_station(Recording { samples: noise(1, day_size) })
+  expect day.correlate(station, station).values[256].is_near(1.0, 1e-12)
+}
+
+type Mishap = nothing | marked_gap | not_a_number | earthquake | dead
+
+// Spoils some of the first three windows, which leaves most of the day as background.
+fn spoiled(seed: Int, mishaps: [Mishap; 3]) -> (List<F32>, List<Gap>) {
+  var samples = noise(seed, day_size), gaps = List<Gap>()
+  for index, mishap in mishaps {
+    start = index * window_size
+    match mishap {
+      :nothing => {}
+      :marked_gap => gaps.push(Gap { first: start + 300, count: 2 })
+      :not_a_number => samples[start + 17] = F32.nan()
+      :earthquake => add_tone(edit samples[start + 100..start + 200], 0.7, 80.0)
+      :dead => samples[start..start + window_size].fill(3.0)
+    }
+  }
+
+  (samples, gaps)
+}
+
+fn expect_only_quiet_windows(at_first: [Mishap; 3], at_second: [Mishap; 3]) {
+  (a, a_gaps) = spoiled(1, at_first)
+  (b, b_gaps) = spoiled(2, at_second)
+  var clean_a = List<F32>(), clean_b = List<F32>(), rejected = Rejected {}
+  for index in 0..7 {
+    both: List<Mishap> = if index < 3 { [at_first[index], at_second[index]] } else { [] }
+    if both.has(:marked_gap) or both.has(:not_a_number) {
+      rejected.gap += 1
+    } else if both.has(:earthquake) {
+      rejected.earthquake += 1
+    } else if both.has(:dead) {
+      rejected.flat += 1
+    } else {
+      clean_a.extend(a.chunk(index, window_size))
+      clean_b.extend(b.chunk(index, window_size))
+    }
+  }
+
+  stack =
+    correlate_two(Recording { samples: a, gaps: a_gaps }, Recording { samples: b, gaps: b_gaps })
+  clean = correlate_two(Recording { samples: clean_a }, Recording { samples: clean_b })
+  expect stack.windows == Tally { offered: 7, used: clean_a.size / window_size, rejected }
+  expect stack.values == clean.values
+}
+
+test "a spoiled day gives exactly the average of a day with those windows cut out" {
+  (one, other) = (each(Mishap.all), each(Mishap.all))
+  expect_only_quiet_windows([one, :nothing, one], [other, other, :nothing])
+}
+
+test "a pair with no quiet window in common has no average" {
+  samples = noise(1, day_size)
+  morning = Recording { samples, gaps: [Gap { first: 0, count: 2000 }] }
+  evening = Recording { samples, gaps: [Gap { first: 2100, count: day_size - 2100 }] }
+  stack = correlate_two(morning, evening)
+  expect stack.windows == Tally { offered: 7, rejected: Rejected { gap: 7 } }
+  expect stack.values.is_empty()
+}
+
+test "a refused station gets no number" {
+  var day = Day.new(small, day_size)
+  expect day.add_station(Recording { samples: noise(1, 5) }) fails :wrong_sample_count
+  expect day.add_station(Recording { samples: noise(1, day_size) }) == 0
+  expect day.correlate(0, 1) fails :unknown_station
+  expect day.correlate(-1, 0) fails :unknown_station
+}
+
+test "the smallest days work, whatever their samples" (samples: [F32; 12], size: u8) {
+  settings = Settings {
+    ..small,
+    window_seconds: F64(4 + size % 9) / 4.0,
+    band: Band { low_hz: 1.0, high_hz: 2.0 },
+    max_lag_seconds: 0.5,
+  }
+
+  var day = Day.new(settings, samples.size)
+  station = day.add_station(Recording { samples })
+  expect day.correlate(station, station).values.all(x => x.abs() <= 1.0 + 1e-12)
+}

@@ -113,3 +113,15 @@ test "the smallest days work, whatever their samples" (samples: [F32; 12], size:
   station = day.add_station(Recording { samples })
   expect day.correlate(station, station).values.all(x => x.abs() <= 1.0 + 1e-12)
 }
+
+test "combining two days gives the average of one long day" {
+  (a, b) = (noise(1, day_size), noise(2, day_size))
+  split = 2 * window_size
+  whole = correlate_two(Recording { samples: a }, Recording { samples: b })
+  combined = stacks.combine([
+    correlate_two(Recording { samples: a[..split] }, Recording { samples: b[..split] }),
+    correlate_two(Recording { samples: a[split..] }, Recording { samples: b[split..] }),
+  ])
+  expect combined.windows == whole.windows and combined.values.size == whole.values.size
+  for i, x in combined.values { expect x.is_near(whole.values[i], 1e-12) }
+}

@@ -11,6 +11,10 @@ pub table Problem    | words: Str {
   bad_gap            | "a gap must lie within the day"
   bad_ceiling        | "a ceiling must be above 0"
   unknown_station    | "no station has that number"
+  bad_stack          | "a stack's counts, lag step or values are impossible"
+  mismatched_stacks  | "the stacks differ in their band, lag step or length"
+  no_stacks          | "there are no stacks to combine"
+  too_many_windows   | "the stacks have more windows than can be counted"
 }
 
 // Returns the problem in words. There's nothing to free, and no zero byte at the end.

@@ -1,5 +1,6 @@
 // A stack is the average of a pair's correlations.
 
+import ./problems { Problem }
 import ./settings { Band }
 import ./tally { Tally }
 
@@ -11,4 +12,46 @@ pub data Stack {
   // Each is from -1 to 1. The middle one is lag 0, and those after it are for waves that reach the
   // second station later. There are none if no window was used.
   values: List<F64>,
+}
+
+// A correlation can pass 1 by rounding, but by no more than this allows.
+const max_value = 1.000001
+
+// The caller may have loaded a stack from anywhere, so each one is checked as it comes in.
+pub fn Stack.is_valid(self) -> Bool {
+  @windows.is_valid()
+    and @lag_step_seconds.is_finite()
+    and @lag_step_seconds > 0.0
+    and (if @windows.used == 0 { @values.is_empty() } else { @values.size % 2 == 1 })
+    and @values.all(value => value.abs() <= max_value)
+}
+
+// Whether the two stacks' values mean the same thing, lag for lag.
+pub fn Stack.is_like(self, other: Stack) -> Bool {
+  @band == other.band
+    and @lag_step_seconds == other.lag_step_seconds
+    and (@values.is_empty() or other.values.is_empty() or @values.size == other.values.size)
+}
+
+// Averages one pair's stacks from several days, to make a reference or a steadier result. Each used
+// window counts the same, and the counts are added up.
+export fn combine(stacks: [Stack]) -> Stack fails Problem {
+  if not stacks.all(stack => stack.is_valid()) { fail :bad_stack }
+  longest = stacks.max_by(stack => stack.values.size) else fail :no_stacks
+  if not stacks.all(stack => stack.is_like(longest)) { fail :mismatched_stacks }
+
+  windows = total_windows(stacks) else fail :too_many_windows
+  var values = List.filled(longest.values.size, 0.0)
+  for stack in stacks {
+    share = F64(stack.windows.used) / F64(windows.used)
+    for i, value in stack.values { values[i] += share * value }
+  }
+
+  Stack { windows, band: longest.band, lag_step_seconds: longest.lag_step_seconds, values }
+}
+
+fn total_windows(stacks: [Stack]) -> Tally? {
+  var total = Tally { offered: 0 }
+  for stack in stacks { total = try total.plus(stack.windows) }
+  total
 }

@@ -13,6 +13,29 @@ pub spec fn Tally.adds_up(self) -> Bool {
     and @used + @rejected.gap + @rejected.earthquake + @rejected.flat == @offered
 }
 
+// A tally that comes from the caller could hold any numbers.
+pub fn Tally.is_valid(self) -> Bool {
+  claim result == @adds_up()
+
+  if min(min(@used, @rejected.gap), min(@rejected.earthquake, @rejected.flat)) < 0 { return false }
+  i128(@used) + i128(@rejected.gap) + i128(@rejected.earthquake) + i128(@rejected.flat) == @offered
+}
+
+// Returns none if the sum is too large.
+pub fn Tally.plus(self, other: Tally) -> Tally? {
+  require @is_valid(), other.is_valid()
+
+  Tally {
+    offered: try @offered.checked_add(other.offered),
+    used: @used + other.used,
+    rejected: Rejected {
+      gap: @rejected.gap + other.rejected.gap,
+      earthquake: @rejected.earthquake + other.rejected.earthquake,
+      flat: @rejected.flat + other.rejected.flat,
+    },
+  }
+}
+
 pub fn Rejected.add_one(edit self, reason: Reason) {
   match reason {
     :gap => @gap += 1

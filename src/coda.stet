@@ -1,0 +1,39 @@
+// Compares a stretched stack with the reference, over the lags where scattered waves arrive.
+
+// The lags from `first` to `last`, on both sides of zero, counted in lag steps.
+pub data Coda { first: Size, last: Size }
+
+// Returns how many lags a stack needs on each side, to be stretched for any change up to this.
+pub fn Coda.reach(self, max_change: F64) -> F64 { F64(@last) / (1.0 - max_change) + 3.0 }
+
+// Returns the correlation coefficient of the two codas, supposing that the speed has changed by the
+// fraction `change`. A wave that took t in the reference would now take t / (1 + change). Silence
+// matches nothing, and gets 0.
+pub fn Coda.quality(self, reference: [F64], current: [F64], change: F64) -> F64 {
+  require reference.size == current.size
+
+  zero = reference.size / 2
+  shrink = 1.0 / (1.0 + change)
+  var product = 0.0, reference_energy = 0.0, current_energy = 0.0
+  for lag in @first..=@last {
+    for side in [-lag, lag] {
+      (expected, found) =
+        (reference[zero + side], value_at(current, F64(zero) + F64(side) * shrink))
+      product += expected * found
+      reference_energy += expected * expected
+      current_energy += found * found
+    }
+  }
+
+  scale = reference_energy.sqrt() * current_energy.sqrt()
+  if scale > 0.0 { product / scale } else { 0.0 }
+}
+
+// Reads between the values, along the cubic through the nearest four.
+inline fn value_at(values: [F64], position: F64) -> F64 {
+  at = position.to_int() else panic("the coda is within the stack")
+  t = position - F64(at)
+  (a, b, c, d) = (values[at - 1], values[at], values[at + 1], values[at + 2])
+  bend = (2.0 - t) * (a - 2.0 * b + c) + (1.0 + t) * (b - 2.0 * c + d)
+  b + t * (c - b) + t * (t - 1.0) * bend * (1.0 / 6.0)
+}

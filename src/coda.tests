@@ -1,0 +1,40 @@
+import math { tau }
+
+const coda = Coda { first: 100, last: 400 }
+
+// Returns 1,001 values of a wave that has 16 of them in each cycle when `change` is 0.
+fn wave(change: F64) -> List<F64> {
+  List.filled_by(1001, i => (tau * F64(i - 500) * (1.0 + change) / 16.0 + 1.0).cos())
+}
+
+test "a cubic is read exactly between its values" {
+  values = List.filled_by(6, i => F64(i * i * i - 4 * i * i + 3))
+  x = each(1.0, 1.25, 2.5, 3.99)
+  expect value_at(values, x).is_near(x * x * x - 4.0 * x * x + 3.0, 1e-12)
+}
+
+test "the right stretch gives a perfect match, and the opposite one doesn't" {
+  change = each(-0.005, 0.005)
+  expect coda.quality(wave(0.0), wave(change), change).is_near(1.0, 1e-6)
+  expect coda.quality(wave(0.0), wave(change), -change) < 0.6
+}
+
+test "quality ignores size, but not sign" {
+  expect coda.quality(wave(0.0), wave(0.0).map(x => -0.001 * x), 0.0).is_near(-1.0, 1e-12)
+}
+
+test "both sides of the coda count, and nothing outside it" {
+  var current = wave(0.0)
+  current[..100].fill(9.0)
+  current[401..600].fill(9.0)
+  current[901..].fill(9.0)
+  expect coda.quality(wave(0.0), current, 0.0).is_near(1.0, 1e-12)
+  current[each(100, 400, 600, 900)] = 9.0
+  expect coda.quality(wave(0.0), current, 0.0) < 0.95
+}
+
+test "silence matches nothing" {
+  silence = List.filled(1001, 0.0)
+  expect coda.quality(silence, wave(0.0), 0.0) == 0.0
+    and coda.quality(wave(0.0), silence, 0.0) == 0.0
+}

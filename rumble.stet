@@ -1,11 +1,13 @@
 // Measures tiny changes in seismic wave speed from background noise.
 //
-// Make a Day, add each station's recording to it, and correlate the pairs.
+// Make a Day, add each station's recording to it, and correlate the pairs. Then measure each pair's
+// stack against a reference, which `combine` makes from earlier days.
 
 import ./src/problems { Problem }
 import ./src/settings { Layout, Settings }
 import ./src/spectra { Analyzer, SpectrumPair }
 import ./src/stacks { Stack }
+import ./src/stretch
 import ./src/tally { Tally }
 import ./src/windows { Reason, Recording, Window }
 

@@ -11,10 +11,14 @@ pub table Problem    | words: Str {
   bad_gap            | "a gap must lie within the day"
   bad_ceiling        | "a ceiling must be above 0"
   unknown_station    | "no station has that number"
-  bad_stack          | "a stack's counts, lag step or values are impossible"
+  bad_stack          | "a stack's counts, band, lag step or values are impossible"
   mismatched_stacks  | "the stacks differ in their band, lag step or length"
   no_stacks          | "there are no stacks to combine"
   too_many_windows   | "the stacks have more windows than can be counted"
+  bad_max_change     | "max_change must be above 0, and at most 0.5"
+  bad_min_quality    | "min_quality must be above 0, and at most 1"
+  bad_coda           | "the coda must start at 0 or later, and last a finite time of at least 1 / low_hz"
+  coda_out_of_reach  | "the stretched coda passes the end of the stack, so raise max_lag_seconds"
 }
 
 // Returns the problem in words. There's nothing to free, and no zero byte at the end.

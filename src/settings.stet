@@ -22,7 +22,7 @@ pub data Settings {
 
 // A correlation has at least this many points in a cycle of its highest frequency, whatever the
 // sample rate is. That's enough for a cubic to follow it when it's stretched.
-const points_per_cycle = 16.0
+pub const points_per_cycle = 16.0
 
 // No machine holds more samples than this, and the sizes that follow from it can't overflow.
 const max_day_size = 1 << 40

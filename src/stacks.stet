@@ -14,16 +14,16 @@ pub data Stack {
   values: List<F64>,
 }
 
-// A correlation can pass 1 by rounding, but by no more than this allows.
-const max_value = 1.000001
+// This is 1, with room for rounding.
+const about_one = 1.000001
 
 // The caller may have loaded a stack from anywhere, so each one is checked as it comes in.
 pub fn Stack.is_valid(self) -> Bool {
   @windows.is_valid()
-    and @lag_step_seconds.is_finite()
-    and @lag_step_seconds > 0.0
+    and 0.0 < @band.low_hz < @band.high_hz
+    and 0.0 < @lag_step_seconds * @band.high_hz * settings.points_per_cycle <= about_one
     and (if @windows.used == 0 { @values.is_empty() } else { @values.size % 2 == 1 })
-    and @values.all(value => value.abs() <= max_value)
+    and @values.all(value => value.abs() <= about_one)
 }
 
 // Whether the two stacks' values mean the same thing, lag for lag.

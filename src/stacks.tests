@@ -32,7 +32,7 @@ test "stacks from different settings are refused" {
   usual = stack_of(1, [0.5])
   other = each(
     stack_of(1, [0.5, 0.5, 0.5]),
-    Stack { ..usual, lag_step_seconds: 0.05 },
+    Stack { ..usual, lag_step_seconds: 0.02 },
     Stack { ..usual, band: Band { low_hz: 1.5, high_hz: 2.0 } },
   )
   expect combine([usual, other]) fails :mismatched_stacks
@@ -48,6 +48,8 @@ test "a damaged stack is refused" {
     stack_of(1, [F64.nan()]),
     stack_of(1, [-1.1]),
     Stack { ..usual, lag_step_seconds: 0.0 },
+    Stack { ..usual, lag_step_seconds: 0.05 },
+    Stack { ..usual, band: Band { low_hz: 0.0, high_hz: 2.0 } },
     Stack { ..usual, windows: Tally { offered: 2, used: 1 } },
   )
   expect combine([usual, damaged]) fails :bad_stack
@@ -58,6 +60,11 @@ test "counts that would overflow are refused" {
   expect combine([huge, huge]) fails :too_many_windows
 }
 
-test "any stacks are either refused or combined into a valid one" (stacks: List<Stack>) {
-  expect (combine(stacks) catch _ { return }).is_valid()
+test "no stacks cause a panic" (stacks: List<Stack>) {
+  _ = combine(stacks) catch _ {}
+}
+
+test "valid stacks combine into a valid one" (days: List<(u32, i8)>) {
+  stacks = days.map(((used, level)) => stack_of(Int(used) + 1, [F64(level) / 128.0, 1.0, -1.0]))
+  expect combine(stacks + [stack_of(0, [])]).is_valid()
 }

@@ -1,0 +1,112 @@
+// Finds the stretch that best matches a reference, and decides whether to believe it.
+
+import ./coda { Coda }
+import ./problems { Problem }
+import ./stacks { Stack }
+
+// Where to compare two stacks, and what to accept.
+pub data Search {
+  // The lags to compare, on both sides of zero. They usually start after the pair's direct wave.
+  coda_start_seconds: F64,
+  coda_end_seconds: F64,
+  // The search limit, as a fraction. With 0.01, changes from -1% to +1% are tried.
+  max_change: F64,
+  // A match whose quality is below this is poor.
+  min_quality: F64,
+}
+
+pub data Match {
+  // The change in speed since the reference (dv/v), as a fraction. It's positive if waves got
+  // faster.
+  change: F64,
+  // The correlation coefficient at that stretch. A perfect match is 1.
+  quality: F64,
+}
+
+// `no_windows` means that one of the stacks has no used window. A match that's both poor and at the
+// search limit is called poor.
+pub type Doubt = no_windows | poor_match | at_search_limit
+
+pub data Unmeasured {
+  reason: Doubt,
+  // The best quality that was found. There's none for `no_windows`.
+  quality: F64?,
+}
+
+// An unmeasured result holds no change, so none can be read by mistake.
+pub type Measurement = measured(Match) | unmeasured(Unmeasured)
+
+// Measures how the speed has changed between `reference` and `current`, which are stacks of the
+// same pair, in the same order, with the same settings.
+export fn measure(reference: Stack, current: Stack, search: Search) -> Measurement fails Problem {
+  if not (reference.is_valid() and current.is_valid()) { fail :bad_stack }
+  if not current.is_like(reference) { fail :mismatched_stacks }
+  if not 0.0 < search.max_change <= 0.5 { fail :bad_max_change }
+  if not 0.0 < search.min_quality <= 1.0 { fail :bad_min_quality }
+
+  coda = coda_of(search, reference) else fail :bad_coda
+  if reference.values.is_empty() or current.values.is_empty() {
+    return :unmeasured(Unmeasured { reason: :no_windows, quality: none })
+  }
+
+  if coda.reach(search.max_change) > F64(current.values.size / 2) { fail :coda_out_of_reach }
+  judge(best_match(coda, reference.values, current.values, search.max_change), search)
+}
+
+// A coda of less than one cycle would match almost anything, so it gives none.
+fn coda_of(search: Search, stack: Stack) -> Coda? {
+  (start, end) = (search.coda_start_seconds, search.coda_end_seconds)
+  if not (start >= 0.0 and (end - start) * stack.band.low_hz >= 1.0) { return none }
+
+  Coda {
+    first: try Size.of(try (start / stack.lag_step_seconds).ceil().to_int()),
+    last: try Size.of(try (end / stack.lag_step_seconds).floor().to_int()),
+  }
+}
+
+fn judge(best: Match, search: Search) -> Measurement {
+  if not best.quality >= search.min_quality {
+    :unmeasured(Unmeasured { reason: :poor_match, quality: best.quality })
+  } else if not best.change.abs() < search.max_change {
+    :unmeasured(Unmeasured { reason: :at_search_limit, quality: best.quality })
+  } else {
+    :measured(best)
+  }
+}
+
+// Returns the best stretch, which is a limit itself unless one inside the range beats both limits.
+fn best_match(coda: Coda, reference: [F64], current: [F64], max_change: F64) -> Match {
+  slowest = match_at(coda, reference, current, -max_change)
+  fastest = match_at(coda, reference, current, max_change)
+  inside = match_at(coda, reference, current, best_change(coda, reference, current, max_change))
+  if inside.quality > slowest.quality and inside.quality > fastest.quality { return inside }
+  if slowest.quality > fastest.quality { slowest } else { fastest }
+}
+
+fn match_at(coda: Coda, reference: [F64], current: [F64], change: F64) -> Match {
+  Match { change, quality: coda.quality(reference, current, change) }
+}
+
+// The fewest stretches that are tried on each side of zero.
+const min_steps = 50
+
+// Quality rises and falls with each cycle that's skipped, so climbing from zero could stop at the
+// wrong peak. This tries the whole range, in steps that move no lag by more than one lag step.
+fn best_change(coda: Coda, reference: [F64], current: [F64], max_change: F64) -> F64 {
+  farthest_move = F64(coda.last) * max_change / (1.0 - max_change).powi(2)
+  steps = max(min_steps, farthest_move.ceil().to_int() else panic("the coda is within the stack"))
+  changes = List.filled_by(2 * steps + 1, i => max_change * (F64(i - steps) / F64(steps)))
+  qualities = changes.map(change => coda.quality(reference, current, change))
+
+  best = qualities.find_max_by(quality => quality) else panic("some stretches were tried")
+  if best == 0 or best == 2 * steps { return changes[best] }
+
+  offset = peak_offset(qualities[best - 1], qualities[best], qualities[best + 1])
+  changes[best] + offset * max_change / F64(steps)
+}
+
+// Returns how many steps from the middle point a parabola through the three has its top.
+fn peak_offset(before: F64, middle: F64, after: F64) -> F64 {
+  (rise, fall) = (middle - before, middle - after)
+  if rise + fall > 0.0 { 0.5 * (rise - fall) / (rise + fall) } else { 0.0 }
+}

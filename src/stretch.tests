@@ -1,0 +1,125 @@
+import math { tau }
+import random
+
+import ./settings { Band }
+import ./tally { Tally }
+
+const lag_step = 1.0 / 16.0
+
+const usual = Search {
+  coda_start_seconds: 5.0,
+  coda_end_seconds: 25.0,
+  max_change: 0.01,
+  min_quality: 0.7,
+}
+
+// Returns a stack that reaches 40 s, for rock whose speed has changed by `change`. It's a sum of
+// tones, so it's exact at every stretch, and shares no interpolation with the code.
+fn rock(seed: Int, change: F64) -> Stack {
+  var rng = random.new(seed)
+  tones = List.filled_by(12, _ => (0.4 + 0.6 * rng.float(), tau * rng.float()))
+  values = List.filled_by(1281, i => {
+    seconds = F64(i - 640) * lag_step * (1.0 + change)
+    math.sum_of(tones, ((hz, phase)) => (tau * hz * seconds + phase).cos()) / 12.0
+  })
+
+  Stack {
+    windows: Tally { offered: 1, used: 1 },
+    band: Band { low_hz: 0.4, high_hz: 1.0 },
+    lag_step_seconds: lag_step,
+    values,
+  }
+}
+
+const reference = rock(1, 0.0)
+
+fn measured(current: Stack, search: Search = usual) -> Match {
+  :measured(found) = measure(reference, current, search) else panic("it wasn't measured")
+  found
+}
+
+fn doubt(current: Stack, search: Search = usual) -> Doubt? {
+  if measure(reference, current, search) is :unmeasured(why) { why.reason } else { none }
+}
+
+test "a change is found to one part in a million" {
+  change = each(0.0, 0.000013, -0.00037, 0.001, -0.0051, 0.0098, -0.0098)
+  found = measured(rock(1, change))
+  expect found.change.is_near(change, 1e-6) and found.quality.is_near(1.0, 1e-6)
+}
+
+test "a wide search finds a change that skips whole cycles" {
+  change = each(-0.083, 0.127)
+  expect measured(rock(1, change), Search { ..usual, max_change: 0.3 }).change.is_near(change, 2e-5)
+}
+
+test "a change at or past the search limit is unmeasured, however good the match" {
+  expect doubt(rock(1, each(0.01, 0.0101, 0.013, -0.01, -0.0101, -0.013))) == :at_search_limit
+}
+
+test "a change far past the search limit is unmeasured" {
+  expect doubt(rock(1, each(0.02, 0.05, 0.1, -0.02, -0.05, -0.1))) is not none
+}
+
+test "other rock is a poor match" { expect doubt(rock(each(2..6), 0.0)) == :poor_match }
+
+test "a sensor that's wired backward, or silent, is a poor match" {
+  gain = each(-1.0, 0.0)
+  expect doubt(Stack { ..reference, values: reference.values.map(x => gain * x) }) == :poor_match
+}
+
+test "a match is poor only below the lowest quality" {
+  (same, other) = (rock(1, 0.002), rock(2, 0.0))
+  noisy = Stack {
+    ..same,
+    values: List.filled_by(1281, i => 0.6 * same.values[i] + 0.4 * other.values[i]),
+  }
+
+  quality = measured(noisy).quality
+  expect quality < 0.95 and doubt(noisy, Search { ..usual, min_quality: quality }) is none
+  expect measure(reference, noisy, Search { ..usual, min_quality: quality + 1e-15 })
+    == :unmeasured(Unmeasured { reason: :poor_match, quality })
+}
+
+test "a stack with no windows is unmeasured" {
+  empty = Stack { ..reference, windows: Tally { offered: 0 }, values: [] }
+  nothing = Measurement.unmeasured(Unmeasured { reason: :no_windows, quality: none })
+  expect measure(reference, empty, usual) == nothing and measure(empty, reference, usual) == nothing
+}
+
+test "stacks that can't be compared are refused" {
+  expect doubt(Stack { ..reference, values: reference.values[1..] }) fails :bad_stack
+  expect doubt(Stack { ..reference, values: reference.values[2..] }) fails :mismatched_stacks
+  expect doubt(Stack { ..reference, lag_step_seconds: 0.05 }) fails :mismatched_stacks
+}
+
+test "a search that makes no sense is refused" {
+  bad = each(-0.1, 1e300, F64.nan(), F64.infinity())
+  expect doubt(reference, Search { ..usual, max_change: bad }) fails :bad_max_change
+  expect doubt(reference, Search { ..usual, min_quality: bad }) fails :bad_min_quality
+  expect doubt(reference, Search { ..usual, coda_start_seconds: bad }) fails :bad_coda
+  expect doubt(reference, Search { ..usual, coda_end_seconds: bad }) fails :bad_coda
+}
+
+test "a coda has to last a cycle, and fit the stack when it's stretched" {
+  expect doubt(reference, Search { ..usual, coda_end_seconds: 7.4 }) fails :bad_coda
+  expect doubt(reference, Search { ..usual, coda_end_seconds: 39.375 }) is none
+  expect doubt(reference, Search { ..usual, coda_end_seconds: 39.5 }) fails :coda_out_of_reach
+}
+
+test "no search reads outside a short stack" (start: u8, length: u8, limit: u8) {
+  short = Stack { ..reference, values: reference.values[..161] }
+  search = Search {
+    ..usual,
+    coda_start_seconds: F64(start) / 100.0,
+    coda_end_seconds: F64(start) / 100.0 + 2.6 + F64(length) / 100.0,
+    max_change: F64(Int(limit) + 1) / 512.0,
+  }
+
+  _ = measure(short, short, search) catch :coda_out_of_reach { return }
+}
+
+test "no stacks or searches cause a panic" (a: Stack, b: Stack, search: Search) {
+  _ = measure(a, b, usual) catch _ {}
+  _ = measure(reference, reference, search) catch _ {}
+}

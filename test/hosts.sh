@@ -1,5 +1,5 @@
 #!/bin/sh
-# Builds the library for C, and runs the batch job. It runs in the package's folder.
+# Builds the library for C, and runs the batch job and the C tests. It runs in the package's folder.
 set -eu
 
 stet build --lib c rumble.stet -o dist/c
@@ -12,3 +12,6 @@ compile() {
 compile hosts/c/batch.c dist/batch
 dist/batch > dist/batch.csv
 awk -f test/batch.awk dist/batch.csv
+
+compile test/calls.c dist/calls
+dist/calls

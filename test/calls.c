@@ -1,0 +1,180 @@
+// Tests what only a C caller can show: its own memory, its threads, and a full-size network.
+#include <math.h>
+#include <pthread.h>
+#include <stdio.h>
+#include <stdlib.h>
+#include <string.h>
+#include <time.h>
+#include "rumble.h"
+#include "volcano.h"
+
+#define EXPECT(fact) ((fact) ? (void)0 : (printf("line %d failed: %s\n", __LINE__, #fact), exit(1)))
+
+enum { RATE = 100, SAMPLES = 86400 * RATE, STATIONS = 30, THREADS = 4 };
+
+static const rumble_Settings settings = {
+  .sample_rate = RATE,
+  .window_seconds = 1800,
+  .band = {.low_hz = 0.5, .high_hz = 2.0},
+  .max_lag_seconds = 120,
+  .quake_ratio = 10,
+};
+
+static const rumble_Search search = {
+  .coda_start_seconds = 10,
+  .coda_end_seconds = 100,
+  .max_change = 0.01,
+  .min_quality = 0.6,
+};
+
+static float samples[SAMPLES];
+static double library_seconds;
+
+static double now(void) {
+  struct timespec time;
+  clock_gettime(CLOCK_MONOTONIC, &time);
+  return (double)time.tv_sec + 1e-9 * (double)time.tv_nsec;
+}
+
+static rumble_Day new_day(void) {
+  rumble_DayOrProblem day = rumble_Day_new(&settings, SAMPLES);
+  EXPECT(day.kind == rumble_DayOrProblem_ok);
+  return day.ok;
+}
+
+static rumble_Day record_day(int number, double change, int stations) {
+  rumble_Day day = new_day();
+  for (int station = 0; station < stations; station++) {
+    volcano_record(number, station, change, RATE, samples, SAMPLES);
+    volcano_shake(RATE, samples + 40000 * RATE);
+    rumble_Gap gap = {.first = 1800 * RATE * (station % 2), .count = 1};
+    rumble_Recording recording = {.samples = {samples, SAMPLES}, .gaps = {&gap, 1}};
+
+    double start = now();
+    rumble_IntOrProblem added = rumble_Day_add_station(&day, &recording);
+    library_seconds += now() - start;
+    EXPECT(added.kind == rumble_IntOrProblem_ok && added.ok == station);
+  }
+  return day;
+}
+
+static rumble_Stack correlate(const rumble_Day *day, int first, int second) {
+  rumble_StackOrProblem stack = rumble_Day_correlate(day, first, second);
+  EXPECT(stack.kind == rumble_StackOrProblem_ok);
+  return stack.ok;
+}
+
+static rumble_Match measure(const rumble_Stack *reference, const rumble_Stack *current) {
+  rumble_MeasurementOrProblem result = rumble_measure(reference, current, &search);
+  EXPECT(result.kind == rumble_MeasurementOrProblem_ok && result.ok.kind == rumble_Measurement_measured);
+  return result.ok.measured;
+}
+
+static bool have_same_values(const rumble_Stack *a, const rumble_Stack *b) {
+  return a->values.size == b->values.size &&
+         memcmp(a->values.data, b->values.data, a->values.size * sizeof(double)) == 0;
+}
+
+static void test_every_pair_is_measured(const rumble_Day *before, const rumble_Day *after, double change) {
+  double total = 0, worst = 0, start = now();
+  int pairs = 0;
+  for (int first = 0; first < STATIONS; first++) {
+    for (int second = first + 1; second < STATIONS; second++, pairs++) {
+      rumble_Stack reference = correlate(before, first, second), current = correlate(after, first, second);
+      int gaps = first % 2 == second % 2 ? 1 : 2;
+      EXPECT(current.windows.offered == 48 && current.windows.used == 47 - gaps);
+      EXPECT(current.windows.rejected.gap == gaps && current.windows.rejected.earthquake == 1);
+
+      double error = measure(&reference, &current).change - change;
+      total += error;
+      worst = fmax(worst, fabs(error));
+      rumble_drop_Stack(&reference);
+      rumble_drop_Stack(&current);
+    }
+  }
+
+  library_seconds += now() - start;
+  printf("%d pairs: mean error %.1e, worst %.1e, %.1f s in the library\n", pairs, total / pairs, worst,
+         library_seconds);
+
+  // One pair has the day's noise in it. Most of that cancels in the mean, which would show a bias.
+  EXPECT(worst < 2e-4 && fabs(total / pairs) < 2e-5);
+}
+
+typedef struct {
+  const rumble_Day *day;
+  const rumble_Stack *expected;
+} Job;
+
+static void *correlate_and_compare(void *argument) {
+  const Job *job = argument;
+  for (int i = 0; i < 20; i++) {
+    rumble_Stack stack = correlate(job->day, 0, 1);
+    EXPECT(have_same_values(&stack, job->expected) && fabs(measure(job->expected, &stack).change) < 1e-6);
+    rumble_drop_Stack(&stack);
+  }
+  return NULL;
+}
+
+static void test_threads_share_a_day(const rumble_Day *day) {
+  rumble_Stack expected = correlate(day, 0, 1);
+  Job job = {day, &expected};
+  pthread_t threads[THREADS];
+  for (int i = 0; i < THREADS; i++) EXPECT(pthread_create(&threads[i], NULL, correlate_and_compare, &job) == 0);
+  for (int i = 0; i < THREADS; i++) EXPECT(pthread_join(threads[i], NULL) == 0);
+  rumble_drop_Stack(&expected);
+}
+
+static void test_one_core_gives_the_same_values(const rumble_Day *first_day) {
+  rumble_limit_threads(1);
+  rumble_Day again = record_day(0, 0, 2);
+  rumble_Stack a = correlate(first_day, 0, 1), b = correlate(&again, 0, 1);
+  EXPECT(have_same_values(&a, &b));
+  rumble_drop_Stack(&a);
+  rumble_drop_Stack(&b);
+  rumble_drop_Day(&again);
+}
+
+static void test_a_reference_may_be_in_the_callers_memory(const rumble_Day *day) {
+  rumble_Stack stack = correlate(day, 0, 1), loaded = stack;
+  loaded.values = (rumble_F64List){malloc(stack.values.size * sizeof(double)), stack.values.size, 0};
+  EXPECT(loaded.values.data);
+  for (size_t i = 0; i < stack.values.size; i++) loaded.values.data[i] = (float)stack.values.data[i];
+  EXPECT(fabs(measure(&loaded, &stack).change) < 1e-6);
+
+  loaded.values.data[5] = NAN;
+  rumble_MeasurementOrProblem refused = rumble_measure(&loaded, &stack, &search);
+  EXPECT(refused.kind == rumble_MeasurementOrProblem_failed && refused.failed == rumble_Problem_bad_stack);
+  free(loaded.values.data);
+  rumble_drop_Stack(&stack);
+}
+
+static void test_mistakes_are_refused_without_a_crash(void) {
+  rumble_DayOrProblem unset = rumble_Day_new(&(rumble_Settings){0}, SAMPLES);
+  EXPECT(unset.kind == rumble_DayOrProblem_failed && unset.failed == rumble_Problem_bad_sample_rate);
+
+  rumble_Day day = new_day();
+  rumble_IntOrProblem empty = rumble_Day_add_station(&day, &(rumble_Recording){0});
+  EXPECT(empty.kind == rumble_IntOrProblem_failed && empty.failed == rumble_Problem_wrong_sample_count);
+
+  rumble_StackOrProblem none = rumble_combine((rumble_StackSlice){NULL, 0});
+  EXPECT(none.kind == rumble_StackOrProblem_failed && none.failed == rumble_Problem_no_stacks);
+
+  rumble_StackOrProblem unknown = rumble_Day_correlate(&day, 0, INT64_MIN);
+  EXPECT(unknown.kind == rumble_StackOrProblem_failed);
+  rumble_Str message = rumble_Problem_message(unknown.failed);
+  EXPECT(message.size == 26 && memcmp(message.data, "no station has that number", 26) == 0);
+  rumble_drop_Day(&day);
+}
+
+int main(void) {
+  test_mistakes_are_refused_without_a_crash();
+
+  rumble_Day before = record_day(0, 0, STATIONS), after = record_day(1, -0.00123, STATIONS);
+  test_every_pair_is_measured(&before, &after, -0.00123);
+  test_threads_share_a_day(&before);
+  test_a_reference_may_be_in_the_callers_memory(&before);
+  test_one_core_gives_the_same_values(&before);
+  rumble_drop_Day(&before);
+  rumble_drop_Day(&after);
+}

@@ -13,15 +13,31 @@ import ./src/windows { Reason, Recording, Window }
 
 // One day at a network of stations, which all start at the same moment and share a sample rate.
 pub type Day { analyzer: Analyzer, stations: List<List<Window>> }
+  claim every station in @stations { station.size == @analyzer.layout.window_count() }
 
 // Begins a day on which each station has `sample_count` samples.
 export fn Day.new(settings: Settings, sample_count: Int) -> Day fails Problem {
+  claim if succeeds {
+    result.stations.is_empty()
+      and result.analyzer.layout.day_size == sample_count
+      and identical(result.analyzer.layout.settings, settings)
+  }
+
   Day { analyzer: Analyzer.new(Layout.new(settings, sample_count)), stations: [] }
 }
 
 // Adds a station, and returns its number, counting from 0. Only the spectra of its quiet windows
 // are kept, so the caller can use the same buffer for the next station.
 export fn Day.add_station(edit self, recording: Recording) -> Int fails Problem {
+  // A station's windows are the ones that its own recording gives, and no other station changes.
+  claim if succeeds {
+    result == old @stations.size
+      and identical(@stations, old @stations + [windows.screen(@analyzer, recording)])
+  }
+
+  claim if fails { identical(@stations, old @stations) }
+  claim identical(@analyzer, old @analyzer)
+
   @stations.push(windows.screen(@analyzer, recording))
   @stations.size - 1
 }
@@ -29,6 +45,25 @@ export fn Day.add_station(edit self, recording: Recording) -> Int fails Problem 
 // Averages the correlations of the windows that were quiet at both stations. The two may be the
 // same.
 export fn Day.correlate(self, first: Int, second: Int) -> Stack fails Problem {
+  claim succeeds == (0 <= first < @stations.size and 0 <= second < @stations.size)
+
+  // Every window of the day is offered, and is either used or rejected.
+  claim if succeeds {
+    result.windows.offered == @analyzer.layout.day_size / @analyzer.layout.window_size
+      and result.windows.adds_up()
+  }
+
+  // The average is of the windows that are quiet at both stations, and of nothing else.
+  claim if succeeds {
+    quiet = quiet_pairs(@stations[first], @stations[second], result.windows.offered)
+    result.windows.used == quiet.size
+      and if quiet.is_empty() {
+        result.values.is_empty()
+      } else {
+        identical(result.values, @analyzer.mean_correlation(quiet))
+      }
+  }
+
   first_windows = @stations.get(first) else fail :unknown_station
   second_windows = @stations.get(second) else fail :unknown_station
   (pairs, counts) = pair_up(first_windows, second_windows)
@@ -40,11 +75,26 @@ export fn Day.correlate(self, first: Int, second: Int) -> Stack fails Problem {
   }
 }
 
+// The spectra of those of the first `count` windows that are quiet at both stations.
+spec fn quiet_pairs(first: [Window], second: [Window], count: Int) -> [SpectrumPair] {
+  if count <= 0 { return [] }
+
+  earlier = quiet_pairs(first, second, count - 1)
+  if first.get(count - 1) is some(:quiet(a)) and second.get(count - 1) is some(:quiet(b)) {
+    earlier + [SpectrumPair { first: a, second: b }]
+  } else {
+    earlier
+  }
+}
+
 fn pair_up(first: [Window], second: [Window]) -> (List<SpectrumPair>, Tally) {
   require first.size == second.size
 
   var pairs = List<SpectrumPair>(), counts = Tally { offered: first.size }
   for i in 0..first.size {
+    invariant identical(pairs, quiet_pairs(first, second, i)) and counts.used == pairs.size
+    invariant counts.offered == first.size and Tally { ..counts, offered: i }.adds_up()
+
     if first[i] is :quiet(a) and second[i] is :quiet(b) {
       pairs.push(SpectrumPair { first: a, second: b })
       counts.used += 1

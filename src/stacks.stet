@@ -36,6 +36,13 @@ pub fn Stack.is_like(self, other: Stack) -> Bool {
 // Averages one pair's stacks from several days, to make a reference or a steadier result. Each used
 // window counts the same, and the counts are added up.
 export fn combine(stacks: [Stack]) -> Stack fails Problem {
+  // No day's windows are lost or counted twice.
+  claim if succeeds {
+    result.windows.adds_up()
+      and result.windows.offered == stacks.sum(stack => stack.windows.offered)
+      and result.windows.used == stacks.sum(stack => stack.windows.used)
+  }
+
   if not stacks.all(stack => stack.is_valid()) { fail :bad_stack }
   longest = stacks.max_by(stack => stack.values.size) else fail :no_stacks
   if not stacks.all(stack => stack.is_like(longest)) { fail :mismatched_stacks }

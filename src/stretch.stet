@@ -39,6 +39,26 @@ pub type Measurement = measured(Match) | unmeasured(Unmeasured)
 // Measures how the speed has changed between `reference` and `current`, which are stacks of the
 // same pair, in the same order, with the same settings.
 export fn measure(reference: Stack, current: Stack, search: Search) -> Measurement fails Problem {
+  // A change is given only for a good match, and with the quality of that very stretch.
+  claim if succeeds and result is :measured(found) {
+    found.quality >= search.min_quality
+      and found.quality == quality_at(reference, current, search, found.change)
+  }
+
+  // It's inside the search limits, and it matches better than either limit does.
+  claim if succeeds and result is :measured(found) {
+    found.change.abs() < search.max_change
+      and found.quality > quality_at(reference, current, search, -search.max_change)
+      and found.quality > quality_at(reference, current, search, search.max_change)
+  }
+
+  // A good match isn't called poor, and a stack with windows isn't called empty.
+  claim if succeeds and result is :unmeasured(why) {
+    (why.reason is :no_windows) == (reference.windows.used == 0 or current.windows.used == 0)
+      and (why.reason is :poor_match)
+        == (why.quality is some(quality) and not quality >= search.min_quality)
+  }
+
   if not (reference.is_valid() and current.is_valid()) { fail :bad_stack }
   if not current.is_like(reference) { fail :mismatched_stacks }
   if not 0.0 < search.max_change <= 0.5 { fail :bad_max_change }
@@ -51,6 +71,11 @@ export fn measure(reference: Stack, current: Stack, search: Search) -> Measureme
 
   if coda.reach(search.max_change) > F64(current.values.size / 2) { fail :coda_out_of_reach }
   judge(best_match(coda, reference.values, current.values, search.max_change), search)
+}
+
+spec fn quality_at(reference: Stack, current: Stack, search: Search, change: F64) -> F64 {
+  coda = coda_of(search, reference) else return F64.nan()
+  coda.quality(reference.values, current.values, change)
 }
 
 // A coda of less than one cycle would match almost anything, so it gives none.

@@ -38,14 +38,52 @@ data Thresholds { raw: F64, in_band: F64 }
 
 // Whether any sample from `start` up to `end` is marked as a gap, or isn't a number.
 pub spec fn is_broken(recording: Recording, start: Int, end: Int) -> Bool {
-  any at in start..end {
-    recording.gaps.any(gap => gap.first <= at < gap.first + gap.count)
-      or not (recording.samples.get(at) is some(sample) and sample.is_finite())
-  }
+  any at in start..end { is_missing(recording, at) }
+}
+
+spec fn is_missing(recording: Recording, at: Int) -> Bool {
+  recording.gaps.any(gap => gap.first <= at < gap.first + gap.count)
+    or not (recording.samples.get(at) is some(sample) and sample.is_finite())
+}
+
+spec fn stays_under(motion: [F64], highest: F64) -> Bool {
+  every x in motion { not x.abs() > highest }
 }
 
 // Returns each of the day's windows, with its whitened spectrum if it's quiet.
 pub fn screen(analyzer: Analyzer, recording: Recording) -> List<Window> fails Problem {
+  spec size = analyzer.layout.window_size
+
+  claim succeeds
+    == (recording.samples.size == analyzer.layout.day_size
+      and recording.gaps.all(
+        gap => 0 <= gap.first <= gap.first + gap.count <= recording.samples.size
+      )
+      and (recording.ceiling else 1.0) > 0.0)
+  claim if succeeds { result.size == recording.samples.size / size }
+
+  // A window is rejected for a gap exactly when it has one.
+  claim if succeeds {
+    every i, window in result {
+      (window is :rejected(:gap)) == is_broken(recording, i * size, i * size + size)
+    }
+  }
+
+  // A quiet window is under the day's thresholds and the ceiling, and has its own spectrum.
+  claim if succeeds {
+    thresholds =
+      thresholds_for(examine_all(analyzer, recording), analyzer.layout.settings.quake_ratio)
+    every i, window in result {
+      if window is :quiet(spectrum) {
+        motion = spectra.detrended(recording.samples[i * size..i * size + size])
+        stays_under(motion, thresholds.raw)
+          and stays_under(motion, recording.ceiling else F64.infinity())
+          and stays_under(analyzer.motion_in_band(analyzer.spectrum(motion)), thresholds.in_band)
+          and identical(spectrum, analyzer.whitened(analyzer.spectrum(motion)))
+      }
+    }
+  }
+
   day_size = analyzer.layout.day_size
   if recording.samples.size != day_size { fail :wrong_sample_count }
 
@@ -53,14 +91,17 @@ pub fn screen(analyzer: Analyzer, recording: Recording) -> List<Window> fails Pr
   if not recording.gaps.all(gap => is_within(gap, day_size)) { fail :bad_gap }
   if recording.ceiling is some(ceiling) and not ceiling > 0.0 { fail :bad_ceiling }
 
-  count = analyzer.layout.window_count()
-  findings = parallel.filled_by(count, index => examine(analyzer, recording, index))
+  findings = examine_all(analyzer, recording)
   thresholds = thresholds_for(findings, analyzer.layout.settings.quake_ratio)
   findings.map(finding => judge(finding, thresholds, recording.ceiling))
 }
 
 fn is_within(gap: Gap, day_size: Size) -> Bool {
   0 <= gap.first <= day_size and 0 <= gap.count <= day_size - gap.first
+}
+
+fn examine_all(analyzer: Analyzer, recording: Recording) -> List<Finding> {
+  parallel.filled_by(analyzer.layout.window_count(), index => examine(analyzer, recording, index))
 }
 
 fn examine(analyzer: Analyzer, recording: Recording, index: Int) -> Finding {
@@ -82,8 +123,15 @@ fn has_gap(recording: Recording, start: Int, end: Int) -> Bool {
   require 0 <= start < end <= recording.samples.size
   claim result == is_broken(recording, start, end)
 
-  recording.gaps.any(gap => max(gap.first, start) < min(gap.first + gap.count, end))
-    or not recording.samples[start..end].all(sample => sample.is_finite())
+  for gap in recording.gaps {
+    first_shared = max(gap.first, start)
+    if first_shared < min(gap.first + gap.count, end) {
+      prove is_missing(recording, first_shared)
+      return true
+    }
+  }
+
+  not recording.samples[start..end].all(sample => sample.is_finite())
 }
 
 // Rejected windows are left out of the background, or a sensor that was dead for most of the day

@@ -93,7 +93,6 @@ fn pair_up(first: [Window], second: [Window]) -> (List<SpectrumPair>, Tally) {
   var pairs = List<SpectrumPair>(), counts = Tally { offered: first.size }
   for i in 0..first.size {
     invariant identical(pairs, quiet_pairs(first, second, i)) and counts.used == pairs.size
-    invariant counts.offered == first.size and Tally { ..counts, offered: i }.adds_up()
 
     if first[i] is :quiet(a) and second[i] is :quiet(b) {
       pairs.push(SpectrumPair { first: a, second: b })

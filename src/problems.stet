@@ -17,7 +17,7 @@ pub table Problem    | words: Str {
   too_many_windows   | "the stacks have more windows than can be counted"
   bad_max_change     | "max_change must be above 0, and at most 0.5"
   bad_min_quality    | "min_quality must be above 0, and at most 1"
-  bad_coda           | "the coda must start at 0 or later, and last a finite time of at least 1 / low_hz"
+  bad_coda           | "the coda must start at 0 or later, and last at least 1 / min(low_hz, band width)"
   coda_out_of_reach  | "the stretched coda passes the end of the stack, so raise max_lag_seconds"
 }
 

@@ -78,10 +78,12 @@ spec fn quality_at(reference: Stack, current: Stack, search: Search, change: F64
   coda.quality(reference.values, current.values, change)
 }
 
-// A coda of less than one cycle would match almost anything, so it gives none.
+// A coda would match almost anything if it were shorter than one cycle, or than one beat between
+// the band's ends, so that gives none.
 fn coda_of(search: Search, stack: Stack) -> Coda? {
   (start, end) = (search.coda_start_seconds, search.coda_end_seconds)
-  if not (start >= 0.0 and (end - start) * stack.band.low_hz >= 1.0) { return none }
+  slowest_hz = min(stack.band.low_hz, stack.band.high_hz - stack.band.low_hz)
+  if not (start >= 0.0 and (end - start) * slowest_hz >= 1.0) { return none }
 
   Coda {
     first: try Size.of(try (start / stack.lag_step_seconds).ceil().to_int()),

@@ -107,6 +107,12 @@ test "a coda has to last a cycle, and fit the stack when it's stretched" {
   expect doubt(reference, Search { ..usual, coda_end_seconds: 39.5 }) fails :coda_out_of_reach
 }
 
+test "a narrow band needs a longer coda" {
+  narrow = Stack { ..reference, band: Band { low_hz: 0.96, high_hz: 1.0 } }
+  expect measure(narrow, narrow, usual) fails :bad_coda
+  expect measure(narrow, narrow, Search { ..usual, coda_end_seconds: 31.0 }) is :measured(_)
+}
+
 test "no search reads outside a short stack" (start: u8, length: u8, limit: u8) {
   short = Stack { ..reference, values: reference.values[..161] }
   search = Search {

@@ -17,3 +17,22 @@
 4. A poor match is reported as unmeasured, and never as a speed change.
 5. A best stretch at the search limit is reported as unmeasured, and never as a speed change.
 6. A speed change has the right sign and size: rock that got 0.1% faster reads +0.001.
+
+## Other rules
+- Windows start at the day's first sample and don't overlap. A part-window at the end isn't offered.
+- Each window loses its offset and drift, and is faded over 5% of its length at each end.
+- Whitening keeps only each frequency's phase, and fades over 10% of the band at each end.
+- A window whose samples are all equal is rejected as flat.
+- A pair's rejected window counts as a gap if either station has one, or else as an earthquake, or
+  else as flat.
+- A station's background is the median level of its windows that have no gap and aren't flat. A
+  window's level is the median RMS of up to 32 blocks.
+- The raw check for an earthquake sees the whole window at full strength. The check in the band sees
+  it faded, as the average would.
+- A gap that reaches outside the day is refused. A gap of no samples is ignored.
+- A stack has 16 to 32 points for each cycle of `high_hz`, whatever the sample rate.
+- Stacks are combined or compared only if their band, lag step and length are exactly equal.
+- Both sides of the coda are compared together, and give one result.
+- A coda is refused if it's shorter than `1 / low_hz`, or than 1 over the band's width.
+- A stretch that only ties with a search limit counts as at the limit.
+- A match that's both poor and at the limit is called poor.

@@ -40,7 +40,8 @@ out/rumble.h describes every type and field.
   Without one, that shaking passes as the background.
 - Compare a coda of many cycles. A short one can match by chance, or a whole cycle off.
 - Free each Day with `rumble_drop_Day`, and each returned stack with `rumble_drop_Stack`.
-- Several threads may correlate one Day at once, but not while a station is being added.
+- Several threads may correlate one Day at once, but not while a station is being added. Leave each
+  call about 1.1 MB of stack.
 
 A day of 30 stations at 100 Hz, with all 435 pairs measured from 0.5 to 2 Hz, takes about 2.5 s on
 four cores. Each station then holds about 3 MB.
@@ -60,8 +61,9 @@ These hold for every call that returns.
 ## What's only tested
 - The transforms, against their definitions, and the whitening and the correlations.
 - That earthquakes are found, that quiet windows are kept, and which reason a pair's rejection gets.
-- That the search finds the best stretch, with the right sign. On exact stacks it's within one part in
-  a million, and on the made-up volcano's noisy days within 0.02%. It hasn't been run on field data.
+- That the search finds the best stretch, with the right sign. On exact stacks, a search of ±1% is
+  within one part in a million. On the made-up volcano's noisy days, the reported percentage is within
+  0.02 of the truth. It hasn't been run on field data.
 - That good settings and stacks are accepted, and bad ones are refused with a `rumble_Problem`.
 - The C side, with threads, and at the size above.
 

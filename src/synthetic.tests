@@ -28,3 +28,12 @@ pub fn add_tone(edit samples: [F32], hz: F64, amplitude: F64) {
     samples[i] += F32(amplitude * (tau * hz * F64(i) / small.sample_rate).sin())
   }
 }
+
+// Adds a tone that swells to `amplitude` at the sample `at`, and dies away over about `seconds` on
+// each side.
+pub fn add_burst(edit samples: [F32], at: Int, hz: F64, seconds: F64, amplitude: F64) {
+  for i in 0..samples.size {
+    time = F64(i - at) / small.sample_rate
+    samples[i] += F32(amplitude * (-(time / seconds).powi(2)).exp() * (tau * hz * time).cos())
+  }
+}

@@ -1,11 +1,11 @@
-import ./settings { Layout }
-import ./synthetic { add_tone, noise, small, window_size }
+import ./settings { Layout, Settings }
+import ./synthetic { add_burst, add_tone, noise, small, window_size }
 
 const day_size = 5 * window_size
 
 // Returns a letter for each window: q if it's quiet, or else the first letter of the reason.
-fn verdicts(recording: Recording) -> Text {
-  analyzer = Analyzer.new(Layout.new(small, recording.samples.size))
+fn verdicts(recording: Recording, quake_ratio: F64 = small.quake_ratio) -> Text {
+  analyzer = Analyzer.new(Layout.new(Settings { ..small, quake_ratio }, recording.samples.size))
   screen(analyzer, recording).map(letter).join("")
 }
 
@@ -119,4 +119,69 @@ test "an offset and a drift aren't an earthquake, and don't hide one" {
 test "a ceiling that nothing could be under is refused" {
   ceiling = each(0.0, -1.0, F64.nan())
   expect verdicts(Recording { samples: noise(1, day_size), ceiling }) fails :bad_ceiling
+}
+
+const root_two = F64(2.0).sqrt()
+
+// These are in the third window, where the tone of `steady_day` is at zero and at its lowest.
+const tone_zero = 1280
+const tone_trough = 1284
+
+// Returns a tone in the band, with whole cycles in each block. So the day's background is exactly
+// `rms`, both raw and in the band.
+fn steady_day(rms: F64) -> List<F32> {
+  var samples = List.filled(day_size, F32(0.0))
+  add_tone(edit samples, 0.75, rms * root_two)
+  samples
+}
+
+// Adds a hum above the band, which raises the raw background enough to hide an earthquake.
+fn add_hum(edit samples: [F32], rms: F64) { add_tone(edit samples, 1.75, 20.0 * rms) }
+
+test "a raw swing is an earthquake from the caller's ratio up" {
+  (ratio, rms) = (each(3.0, 10.0, 40.0), each(0.001, 250.0))
+  (share, expected) = each((0.99, "qqqqq"), (1.01, "qqeqq"))
+
+  // Too little of a spike is in the band for that check to find it.
+  var samples = steady_day(rms)
+  samples[tone_zero] = F32(each(-1.0, 1.0) * share * ratio * rms)
+  expect verdicts(Recording { samples }, ratio) == expected
+}
+
+test "shaking in the band is an earthquake from the caller's ratio up" {
+  (ratio, rms) = (each(3.0, 10.0, 40.0), each(0.001, 250.0))
+  (share, expected) = each((0.98, "qqqqq"), (1.02, "qqeqq"))
+
+  var samples = steady_day(rms)
+  add_hum(edit samples, rms)
+  add_burst(edit samples, tone_trough, 0.75, 12.0, -(share * ratio - root_two) * rms)
+  expect verdicts(Recording { samples }, ratio) == expected
+}
+
+test "a swing is an earthquake from the ceiling up" {
+  var samples = steady_day(1.0)
+  samples[tone_zero] = F32(each(-5.0, 5.0))
+  expect verdicts(Recording { samples, ceiling: 5.05 }) == "qqqqq"
+  expect verdicts(Recording { samples, ceiling: 4.95 }) == "qqeqq"
+}
+
+test "a high ceiling doesn't excuse an earthquake" {
+  var samples = steady_day(1.0)
+  samples[tone_zero] = 10.1
+  expect verdicts(Recording { samples, ceiling: each(1e6, F64.infinity()) }) == "qqeqq"
+}
+
+test "the background is the median window's level, and the lower of two" {
+  (levels, background) = each(
+    ([4.0, 1.0, 3.0, 5.0, 2.0], 3.0),
+    ([4.0, 0.0, 3.0, 5.0, 2.0], 3.0),
+    ([0.0, 0.0, 3.0, 0.0, 2.0], 2.0),
+  )
+  var samples = List<F32>()
+  for level in levels { samples.extend(steady_day(level)[..window_size]) }
+
+  samples[tone_zero] = F32(9.9 * background)
+  expect verdicts(Recording { samples })[2] == 'q'
+  samples[tone_zero] = F32(10.1 * background)
+  expect verdicts(Recording { samples })[2] == 'e'
 }

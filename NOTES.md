@@ -28,7 +28,7 @@
 - A station's background is the median level of its windows that have no gap and aren't flat. A
   window's level is the median RMS of up to 32 blocks.
 - The raw check for an earthquake sees the whole window at full strength. The check in the band sees
-  it faded, as the average would.
+  it faded, as the average would, and takes its peak from the envelope, to within about 3%.
 - A gap that reaches outside the day is refused. A gap of no samples is ignored.
 - A stack has 16 to 32 points for each cycle of `high_hz`, whatever the sample rate.
 - Stacks are combined or compared only if their band, lag step and length are exactly equal.

@@ -78,6 +78,27 @@ pub fn Fft.waves(
 ) -> List<F64> {
   require size.is_power_of_two(), size <= @cosines.size, first + bins.size <= size
 
+  (re, _) = @inverse(bins, size, first)
+  List.filled_by(count, i => re[position((start + i).floor_mod(size), size)])
+}
+
+// Returns the envelope of that sum at its first `count` points, which is the same whichever bin the
+// waves start from.
+pub fn Fft.envelope(self, bins: [Complex], size: Size, count: Size) -> List<F64> {
+  require size.is_power_of_two(), size <= @cosines.size, bins.size <= size, count <= size
+
+  (re, im) = @inverse(bins, size, 0)
+  List.filled_by(count, i => {
+    at = position(i, size)
+    Complex { re: re[at], im: im[at] }.magnitude()
+  })
+}
+
+// Returns the real and imaginary parts of the inverse transform's conjugate, each at its
+// `position`.
+fn Fft.inverse(self, bins: [Complex], size: Size, first: Size) -> (List<F64>, List<F64>) {
+  require first + bins.size <= size
+
   // The conjugate turns a forward transform into an inverse one, with the same real parts.
   var re = List.filled(size, 0.0), im = List.filled(size, 0.0)
   for i, bin in bins {
@@ -86,7 +107,7 @@ pub fn Fft.waves(
   }
 
   @transform(edit re, edit im)
-  List.filled_by(count, i => re[position((start + i).floor_mod(size), size)])
+  (re, im)
 }
 
 // Returns where `transform` leaves a bin, which is its number with the bits reversed.

@@ -55,3 +55,17 @@ test "waves match the definition, on both sides of zero" {
     expect point.is_near(plain_point(bins, size, first, i - 3), 1e-10)
   }
 }
+
+test "an envelope is the size of the waves and their quarter-cycle shift together" {
+  size = each(1, 2, 4, 8, 16, 128)
+  var rng = random.new(3)
+  bins = List.filled_by(size.ceil_div(2), _ => Complex { re: rng.normal(), im: rng.normal() })
+  shifted = bins.map(bin => Complex { re: bin.im, im: -bin.re })
+  first = each(0, 5)
+  envelope = Fft.new(128).envelope(bins, size, size - size / 4)
+  expect envelope.size == size - size / 4
+  for i, amplitude in envelope {
+    (a, b) = (plain_point(bins, size, first, i), plain_point(shifted, size, first, i))
+    expect amplitude.is_near((a * a + b * b).sqrt(), 1e-10)
+  }
+}

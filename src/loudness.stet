@@ -20,6 +20,14 @@ pub fn Loudness.of(motion: [F64]) -> Loudness {
   Loudness { peak: peak_of(motion), typical: lower_median(levels) }
 }
 
+// Returns the loudness of a wave that has this envelope. Its RMS is its amplitude over root 2.
+pub fn Loudness.of_envelope(envelope: [F64]) -> Loudness {
+  require not envelope.is_empty()
+
+  whole = Loudness.of(envelope)
+  Loudness { ..whole, typical: whole.typical * F64(0.5).sqrt() }
+}
+
 // Returns the highest peak that isn't an earthquake, on a day with these windows.
 pub fn quake_threshold(day: [Loudness], quake_ratio: F64) -> F64 {
   require not day.is_empty()

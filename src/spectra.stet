@@ -60,13 +60,13 @@ pub fn Analyzer.spectrum(self, take motion: List<F64>) -> List<Complex> {
   @fft.bins(motion, @layout.padded_size, @layout.first_bin, @layout.bin_count)
 }
 
-// Returns the window's motion in the band, shifted down to the lowest frequencies. That keeps how
-// loud it is at each moment, up to a constant factor, and takes far fewer points.
-pub fn Analyzer.motion_in_band(self, spectrum: [Complex]) -> List<F64> {
+// Returns how far the window's motion in the band swings at each moment, up to a constant factor.
+// That takes far fewer points than the motion does, and doesn't depend on where its crests fall.
+pub fn Analyzer.envelope_in_band(self, spectrum: [Complex]) -> List<F64> {
   faded = List.filled_by(spectrum.size, i => spectrum[i].scaled(@band_weights[i]))
   size = fft.size_for(4 * faded.size)
   unpadded = size.mul_div(@layout.window_size, @layout.padded_size, :ceiling)
-  @fft.waves(faded, size, 1, 0, unpadded else panic("a window is no longer than its padded size"))
+  @fft.envelope(faded, size, unpadded else panic("a window is no longer than its padded size"))
 }
 
 // Keeps only the phase of each bin, so that every frequency and every window counts the same.

@@ -78,7 +78,7 @@ pub fn screen(analyzer: Analyzer, recording: Recording) -> List<Window> fails Pr
         motion = spectra.detrended(recording.samples[i * size..i * size + size])
         stays_under(motion, thresholds.raw)
           and stays_under(motion, recording.ceiling else F64.infinity())
-          and stays_under(analyzer.motion_in_band(analyzer.spectrum(motion)), thresholds.in_band)
+          and stays_under(analyzer.envelope_in_band(analyzer.spectrum(motion)), thresholds.in_band)
           and identical(spectrum, analyzer.whitened(analyzer.spectrum(motion)))
       }
     }
@@ -115,7 +115,7 @@ fn examine(analyzer: Analyzer, recording: Recording, index: Int) -> Finding {
   motion = spectra.detrended(samples)
   raw = Loudness.of(motion)
   spectrum = analyzer.spectrum(motion)
-  in_band = Loudness.of(analyzer.motion_in_band(spectrum))
+  in_band = Loudness.of_envelope(analyzer.envelope_in_band(spectrum))
   :candidate(Candidate { raw, in_band, spectrum: analyzer.whitened(spectrum) })
 }
 

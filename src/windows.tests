@@ -158,6 +158,16 @@ test "shaking in the band is an earthquake from the caller's ratio up" {
   expect verdicts(Recording { samples }, ratio) == expected
 }
 
+test "a jolt in the band is the same size whenever it comes" {
+  (share, expected) = each((0.93, "qqqqq"), (1.07, "qqeqq"))
+  var samples = steady_day(1.0)
+  add_hum(edit samples, 1.0)
+
+  // A spike is spread evenly up to 2 Hz, and the band keeps 0.54 Hz of that once it's faded.
+  samples[tone_zero + each(0..20)] += F32(share * 40.0 * 2.0 / 0.54)
+  expect verdicts(Recording { samples }, 40.0) == expected
+}
+
 test "a swing is an earthquake from the ceiling up" {
   var samples = steady_day(1.0)
   samples[tone_zero] = F32(each(-5.0, 5.0))

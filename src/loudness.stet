@@ -1,7 +1,6 @@
 // Tells an earthquake from the background, by how loud it is.
 
 import math
-import sorted
 
 // How much the ground moved in one window.
 pub data Loudness {
@@ -12,6 +11,22 @@ pub data Loudness {
 }
 
 const blocks_per_window = 32
+
+// The middle level, or the lower of the middle two.
+pub spec fn median(levels: [F64]) -> F64 {
+  // It's one of the levels, with under half of them below it, and at most half above.
+  claim if not levels.is_empty() {
+    levels.any(level => identical(level, result))
+      and 2 * levels.count(level => level < result) < levels.size
+      and 2 * levels.count(level => level > result) <= levels.size
+  }
+
+  levels.sorted_by(level => level).get((levels.size - 1) / 2) else 0.0
+}
+
+pub spec fn stays_under(motion: [F64], highest: F64) -> Bool {
+  highest >= 0.0 and every x in motion { not x.abs() > highest }
+}
 
 pub fn Loudness.of(motion: [F64]) -> Loudness {
   require not motion.is_empty()
@@ -31,12 +46,15 @@ pub fn Loudness.of_envelope(envelope: [F64]) -> Loudness {
 // Returns the highest peak that isn't an earthquake, on a day with these windows.
 pub fn quake_threshold(day: [Loudness], quake_ratio: F64) -> F64 {
   require not day.is_empty()
+  claim identical(result, quake_ratio * median(day.map(window => window.typical)))
 
   quake_ratio * lower_median(day.map(window => window.typical))
 }
 
 fn peak_of(motion: [F64]) -> F64 {
   claim every x in motion { not x.abs() > result }
+  claim result == 0.0 or motion.any(x => x.abs() == result)
+  claim result >= 0.0
 
   var peak = 0.0
   for x in motion {
@@ -53,7 +71,8 @@ fn rms(motion: [F64]) -> F64 { (math.dot(motion, motion) / F64(motion.size)).sqr
 fn lower_median(take levels: List<F64>) -> F64 {
   require not levels.is_empty()
 
-  middle = (levels.size - 1) / 2
-  sorted.select_nth(edit levels, middle, (a, b) => a < b)
-  levels[middle]
+  claim identical(result, median(old levels))
+
+  levels.sort_by(level => level)
+  levels[(levels.size - 1) / 2]
 }

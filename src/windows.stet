@@ -3,7 +3,7 @@
 import parallel
 
 import ./fft { Complex }
-import ./loudness { Loudness }
+import ./loudness { Loudness, median, stays_under }
 import ./problems { Problem }
 import ./spectra { Analyzer }
 
@@ -46,8 +46,27 @@ spec fn is_missing(recording: Recording, at: Int) -> Bool {
     or not (recording.samples.get(at) is some(sample) and sample.is_finite())
 }
 
-spec fn stays_under(motion: [F64], highest: F64) -> Bool {
-  every x in motion { not x.abs() > highest }
+spec fn is_flat(samples: [F32]) -> Bool {
+  every a in samples {
+    every b in samples { a == b }
+  }
+}
+
+// The levels of the windows that are whole and not flat, whose median is the background.
+spec fn raw_levels(findings: [Finding]) -> [F64] {
+  findings.flat_map(finding => if finding is :candidate(window) {
+    [window.raw.typical]
+  } else {
+    []
+  })
+}
+
+spec fn band_levels(findings: [Finding]) -> [F64] {
+  findings.flat_map(finding => if finding is :candidate(window) {
+    [window.in_band.typical]
+  } else {
+    []
+  })
 }
 
 // Returns each of the day's windows, with its whitened spectrum if it's quiet.
@@ -69,17 +88,53 @@ pub fn screen(analyzer: Analyzer, recording: Recording) -> List<Window> fails Pr
     }
   }
 
-  // A quiet window is under the day's thresholds and the ceiling, and has its own spectrum.
+  // Any other is rejected as flat exactly when its samples are all equal.
   claim if succeeds {
-    thresholds =
-      thresholds_for(examine_all(analyzer, recording), analyzer.layout.settings.quake_ratio)
+    every i, window in result {
+      if window is not :rejected(:gap) {
+        (window is :rejected(:flat)) == is_flat(recording.samples[i * size..i * size + size])
+      }
+    }
+  }
+
+  // The rest are quiet exactly when they stay under the ceiling, and under the caller's multiple of
+  // the day's median level, both raw and in the band.
+  claim if succeeds {
+    (findings, ratio) = (examine_all(analyzer, recording), analyzer.layout.settings.quake_ratio)
+    every i, window in result {
+      if window is :quiet(_) | :rejected(:earthquake) {
+        motion = spectra.detrended(recording.samples[i * size..i * size + size])
+        envelope = analyzer.envelope_in_band(analyzer.spectrum(motion))
+        (window is :quiet(_))
+          == (stays_under(motion, recording.ceiling else F64.infinity())
+            and stays_under(motion, ratio * median(raw_levels(findings)))
+            and stays_under(envelope, ratio * median(band_levels(findings))))
+      }
+    }
+  }
+
+  // Those levels are the windows' own, and a window with a gap, or a flat one, has none.
+  claim if succeeds {
+    findings = examine_all(analyzer, recording)
+    findings.size == result.size and every i, finding in findings {
+      if finding is :candidate(candidate) {
+        motion = spectra.detrended(recording.samples[i * size..i * size + size])
+        envelope = analyzer.envelope_in_band(analyzer.spectrum(motion))
+        result[i] is :quiet(_) | :rejected(:earthquake)
+          and identical(candidate.raw, Loudness.of(motion))
+          and identical(candidate.in_band, Loudness.of_envelope(envelope))
+      } else {
+        result[i] is :rejected(:gap) | :rejected(:flat)
+      }
+    }
+  }
+
+  // A quiet window has its own spectrum.
+  claim if succeeds {
     every i, window in result {
       if window is :quiet(spectrum) {
         motion = spectra.detrended(recording.samples[i * size..i * size + size])
-        stays_under(motion, thresholds.raw)
-          and stays_under(motion, recording.ceiling else F64.infinity())
-          and stays_under(analyzer.envelope_in_band(analyzer.spectrum(motion)), thresholds.in_band)
-          and identical(spectrum, analyzer.whitened(analyzer.spectrum(motion)))
+        identical(spectrum, analyzer.whitened(analyzer.spectrum(motion)))
       }
     }
   }
@@ -137,8 +192,16 @@ fn has_gap(recording: Recording, start: Int, end: Int) -> Bool {
 // Rejected windows are left out of the background, or a sensor that was dead for most of the day
 // would make an earthquake of everything else.
 fn thresholds_for(findings: [Finding], quake_ratio: F64) -> Thresholds {
+  claim if findings.any(finding => finding is :candidate(_)) {
+    identical(result.raw, quake_ratio * median(raw_levels(findings)))
+      and identical(result.in_band, quake_ratio * median(band_levels(findings)))
+  }
+
   var raw = List<Loudness>(), in_band = List<Loudness>()
-  for finding in findings {
+  for at, finding in findings {
+    invariant identical(raw.map(window => window.typical), raw_levels(findings[..at]))
+    invariant identical(in_band.map(window => window.typical), band_levels(findings[..at]))
+
     if finding is :candidate(candidate) {
       raw.push(candidate.raw)
       in_band.push(candidate.in_band)

@@ -32,7 +32,9 @@
 - A gap that reaches outside the day is refused. A gap of no samples is ignored.
 - A stack has 16 to 32 points for each cycle of `high_hz`, whatever the sample rate.
 - Stacks are combined or compared only if their band, lag step and length are exactly equal.
-- Both sides of the coda are compared together, and give one result.
+- Both sides of the coda are compared together, and give one result. Each lag counts once.
+- The coda is the reference's lags from `coda_start_seconds` to `coda_end_seconds`, with both ends.
+  The current stack is read at those lags as they're stretched, so a little past the ends.
 - A coda is refused if it's shorter than `1 / low_hz`, or than 1 over the band's width.
 - A stretch that only ties with a search limit counts as at the limit.
 - A match that's both poor and at the limit is called poor.

@@ -15,14 +15,13 @@ pub fn Coda.quality(self, reference: [F64], current: [F64], change: F64) -> F64 
   zero = reference.size / 2
   shrink = 1.0 / (1.0 + change)
   var product = 0.0, reference_energy = 0.0, current_energy = 0.0
-  for lag in @first..=@last {
-    for side in [-lag, lag] {
-      (expected, found) =
-        (reference[zero + side], value_at(current, F64(zero) + F64(side) * shrink))
-      product += expected * found
-      reference_energy += expected * expected
-      current_energy += found * found
-    }
+  for lag in -@last..@last + 1 {
+    if lag.abs() < @first { continue }
+
+    (expected, found) = (reference[zero + lag], value_at(current, F64(zero) + F64(lag) * shrink))
+    product += expected * found
+    reference_energy += expected * expected
+    current_energy += found * found
   }
 
   scale = reference_energy.sqrt() * current_energy.sqrt()

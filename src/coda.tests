@@ -38,3 +38,11 @@ test "silence matches nothing" {
   expect coda.quality(silence, wave(0.0), 0.0) == 0.0
     and coda.quality(wave(0.0), silence, 0.0) == 0.0
 }
+
+test "every lag counts once, even lag zero" {
+  // The stacks agree at four lags of the five, and are opposite at the other.
+  ones = List.filled(11, 1.0)
+  var current = copy ones
+  current[5 + each(-2..=2)] = -1.0
+  expect Coda { first: 0, last: 2 }.quality(ones, current, 0.0).is_near(3.0 / 5.0, 1e-12)
+}

@@ -81,6 +81,38 @@ test "a match is poor only below the lowest quality" {
     == :unmeasured(Unmeasured { reason: :poor_match, quality })
 }
 
+// Returns the stack with a loud, uneven signal in place of its values at some lags.
+fn overwritten(stack: Stack, is_changed: fn(F64) -> Bool) -> Stack {
+  values = List.filled_by(stack.values.size, i => {
+    if is_changed(F64(i - 640) * lag_step) { F64(i * i % 7 - 3) / 3.0 } else { stack.values[i] }
+  })
+
+  Stack { ..stack, values }
+}
+
+test "a direct wave that hasn't moved doesn't hide a change, and nor does a noisy tail" {
+  (start, end) = each((5.0, 25.0), (12.3, 31.7))
+  search = Search { ..usual, coda_start_seconds: start, coda_end_seconds: end }
+  (before, after) = (reference, rock(1, 0.004))
+  spoiled_before = overwritten(before, lag => not start <= lag.abs() <= end)
+
+  // The current stack is read a little past the coda's ends, as it's stretched.
+  spoiled_after =
+    overwritten(after, lag => not start / 1.01 - 0.125 <= lag.abs() <= end / 0.99 + 0.125)
+  expect measure(spoiled_before, spoiled_after, search) == :measured(measured(after, search))
+}
+
+test "the lags that count are those from the coda's start to its end, on both sides" {
+  // Lags are 0.0625 s apart, so the first coda's ends are on lags, and the others' are between
+  // them.
+  (start, end) = each((5.0, 25.0), (4.94, 25.06), (4.99, 25.01))
+  (lag, counts) = each((4.9375, false), (5.0, true), (25.0, true), (25.0625, false))
+  search = Search { ..usual, coda_start_seconds: start, coda_end_seconds: end }
+  side = each(-1.0, 1.0)
+  nicked = overwritten(reference, seconds => seconds == side * lag)
+  expect (measure(nicked, reference, search) != measure(reference, reference, search)) == counts
+}
+
 test "a stack with no windows is unmeasured" {
   empty = Stack { ..reference, windows: Tally { offered: 0 }, values: [] }
   nothing = Measurement.unmeasured(Unmeasured { reason: :no_windows, quality: none })

@@ -2,6 +2,7 @@
 
 import ./coda { Coda }
 import ./problems { Problem }
+import ./settings { Band }
 import ./stacks { Stack }
 
 // Where to compare two stacks, and what to accept.
@@ -39,6 +40,17 @@ pub type Measurement = measured(Match) | unmeasured(Unmeasured)
 // Measures how the speed has changed between `reference` and `current`, which are stacks of the
 // same pair, in the same order, with the same settings.
 export fn measure(reference: Stack, current: Stack, search: Search) -> Measurement fails Problem {
+  // Two valid stacks that are alike are compared by any sensible search whose coda they reach.
+  claim succeeds
+    == (reference.is_valid()
+      and current.is_valid()
+      and current.is_like(reference)
+      and is_sensible(search, reference.band)
+      and lags_asked_for(search, reference.lag_step_seconds) is some(coda)
+      and (reference.windows.used == 0
+        or current.windows.used == 0
+        or not coda.reach(search.max_change) > F64(current.values.size / 2)))
+
   // A change is given only for a good match, and with the quality of that very stretch.
   claim if succeeds and result is :measured(found) {
     found.quality >= search.min_quality
@@ -73,8 +85,23 @@ export fn measure(reference: Stack, current: Stack, search: Search) -> Measureme
   judge(best_match(coda, reference.values, current.values, search.max_change), search)
 }
 
+// The lags from the first at or after the caller's start, to the last at or before the end.
+spec fn lags_asked_for(search: Search, step: F64) -> Coda? {
+  first = try (search.coda_start_seconds / step).ceil().to_int()
+  last = try (search.coda_end_seconds / step).floor().to_int()
+  Coda { first: try Size.of(first), last: try Size.of(last) }
+}
+
+spec fn is_sensible(search: Search, band: Band) -> Bool {
+  seconds = search.coda_end_seconds - search.coda_start_seconds
+  0.0 < search.max_change <= 0.5
+    and 0.0 < search.min_quality <= 1.0
+    and search.coda_start_seconds >= 0.0
+    and seconds * min(band.low_hz, band.high_hz - band.low_hz) >= 1.0
+}
+
 spec fn quality_at(reference: Stack, current: Stack, search: Search, change: F64) -> F64 {
-  coda = coda_of(search, reference) else return F64.nan()
+  coda = lags_asked_for(search, reference.lag_step_seconds) else return F64.nan()
   coda.quality(reference.values, current.values, change)
 }
 

@@ -1,7 +1,6 @@
 import math { tau }
 import random
 
-import ./settings { Band }
 import ./tally { Tally }
 
 const lag_step = 1.0 / 16.0

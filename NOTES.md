@@ -22,6 +22,8 @@
 - Windows start at the day's first sample and don't overlap. A part-window at the end isn't offered.
 - Each window loses its offset and drift, and is faded over 5% of its length at each end.
 - Whitening keeps only each frequency's phase, and fades over 10% of the band at each end.
+- Both fades are half a cosine. Before it's whitened, a window is padded with zeros by the longest lag,
+  and then to a power of two.
 - A window whose samples are all equal is rejected as flat.
 - A pair's rejected window counts as a gap if either station has one, or else as an earthquake, or
   else as flat.

@@ -1,3 +1,4 @@
+import ./src/plain
 import ./src/settings { Band }
 import ./src/synthetic { add_tone, noise, small, window_size }
 import ./src/tally { Rejected }
@@ -20,6 +21,37 @@ test "averaging brings out a wave that the stations share" {
 
   peak = stack.values.find_max_by(x => x) else panic("the stack has values")
   expect F64(peak - stack.values.size / 2) * stack.lag_step_seconds == 2.5
+}
+
+test "a stack is the plain version's, whatever the settings" {
+  rate = each(0.9, 100.0)
+  (window, max_lag) = each((40.4, 1.0), (100.0, 28.0), (100.0, 28.5), (126.6, 63.5))
+  (low, high) = each((0.031, 0.09), (0.125, 0.25), (0.2, 0.5))
+  settings = Settings {
+    sample_rate: rate,
+    window_seconds: window / rate,
+    band: Band { low_hz: low * rate, high_hz: high * rate },
+    max_lag_seconds: max_lag / rate,
+    quake_ratio: 10.0,
+  }
+
+  (a, drift) = (noise(1, 390), noise(2, 390))
+  b = List.filled_by(390, i => drift[i] + F32(50 + i))
+  var day = Day.new(settings, 390)
+  (first, second) =
+    (day.add_station(Recording { samples: a }), day.add_station(Recording { samples: b }))
+  stack = day.correlate(first, second)
+  expect stack.is_valid() and stack.band == settings.band
+
+  // It reaches the longest lag with at most a step to spare, and has 16 to 32 points in a cycle.
+  (step, side) = (stack.lag_step_seconds, stack.values.size / 2)
+  expect F64(side - 1) * step <= settings.max_lag_seconds <= F64(side) * step + 1e-12
+  expect 16.0 <= 1.0 / (step * settings.band.high_hz) < 32.0
+
+  lags = List.filled_by(stack.values.size, i => F64(i - side) * step)
+  for i, expected in plain.average(settings, a, b, lags) {
+    expect stack.values[i].is_near(expected, 1e-9)
+  }
 }
 
 test "swapping the stations mirrors the stack" {

@@ -26,6 +26,17 @@ test "whitening makes the middle of the band even, however loud one tone was" {
   expect spectrum[0].magnitude() < 0.01 and spectrum[spectrum.size - 1].magnitude() < 0.01
 }
 
+test "a window is faded over 5% of its length at each end" {
+  // That's 25.6 samples, and a spike has the same magnitude at every frequency.
+  (from_end, least, most) =
+    each((0, 0.0, 0.001), (12, 0.48, 0.49), (25, 0.9999, 0.99999), (26, 1.0, 1.0))
+  var motion = List.filled(window_size, 0.0)
+  motion[each(from_end, window_size - 1 - from_end)] = 1.0
+  for bin in small_analyzer().spectrum(motion) {
+    expect least - 1e-12 <= bin.magnitude() <= most + 1e-12
+  }
+}
+
 test "silence stays silent" {
   silence = List.filled(window_size, F32(7.0))
   expect small_analyzer().whiten(silence).all(bin => bin.magnitude() == 0.0)

@@ -38,5 +38,7 @@
 - The coda is the reference's lags from `coda_start_seconds` to `coda_end_seconds`, with both ends.
   The current stack is read at those lags as they're stretched, so a little past the ends.
 - A coda is refused if it's shorter than `1 / low_hz`, or than 1 over the band's width.
-- A stretch that only ties with a search limit counts as at the limit.
+- A stretch counts as at the search limit if it only ties with one, or is within about half a search
+  step of it. That's the last 1% of `max_change`, or less if the coda is long enough to need over 50
+  steps each way. So a search of ±1% reports changes up to ±0.99%.
 - A match that's both poor and at the limit is called poor.

@@ -61,8 +61,9 @@ These hold for every call that returns.
 ## What's only tested
 - The transforms, against their definitions, and the whitening and the correlations.
 - That earthquakes are found, that quiet windows are kept, and which reason a pair's rejection gets.
-- That the search finds the best stretch, with the right sign. On exact stacks, a search of ±1% is
-  within one part in a million. On the made-up volcano's noisy days, the reported percentage is within
+- That the search finds the best stretch, with the right sign. On exact stacks, a search of ±1% finds
+  changes up to ±0.989% to one part in a million, if the coda lasts 20 cycles of `high_hz`. The shortest
+  coda is off by up to ten times that. From about ±0.99%, a change is `at_search_limit`. On the made-up volcano's noisy days, the reported percentage is within
   0.02 of the truth. It hasn't been run on field data.
 - That good settings and stacks are accepted, and bad ones are refused with a `rumble_Problem`.
 - The C side, with threads, and at the size above.

@@ -10,7 +10,8 @@ pub data Search {
   // The lags to compare, on both sides of zero. They usually start after the pair's direct wave.
   coda_start_seconds: F64,
   coda_end_seconds: F64,
-  // The search limit, as a fraction. With 0.01, changes from -1% to +1% are tried.
+  // The search limit, as a fraction. With 0.01, changes from -1% to +1% are tried. A change in the
+  // last hundredth of that, beyond about 0.99%, may count as at the limit.
   max_change: F64,
   // A match whose quality is below this is poor.
   min_quality: F64,

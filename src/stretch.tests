@@ -12,13 +12,14 @@ const usual = Search {
   min_quality: 0.7,
 }
 
-// Returns a stack that reaches 40 s, for rock whose speed has changed by `change`. It's a sum of
-// tones, so it's exact at every stretch, and shares no interpolation with the code.
-fn rock(seed: Int, change: F64) -> Stack {
+// Returns a stack for rock whose speed has changed by `change`. It's a sum of tones, so it's exact
+// at every stretch, and shares no interpolation with the code.
+fn rock(seed: Int, change: F64, reach_seconds: Size = 40) -> Stack {
   var rng = random.new(seed)
   tones = List.filled_by(12, _ => (0.4 + 0.6 * rng.float(), tau * rng.float()))
-  values = List.filled_by(1281, i => {
-    seconds = F64(i - 640) * lag_step * (1.0 + change)
+  side = 16 * reach_seconds
+  values = List.filled_by(2 * side + 1, i => {
+    seconds = F64(i - side) * lag_step * (1.0 + change)
     math.sum_of(tones, ((hz, phase)) => (tau * hz * seconds + phase).cos()) / 12.0
   })
 
@@ -45,6 +46,45 @@ test "a change is found to one part in a million" {
   change = each(0.0, 0.000013, -0.00037, 0.001, -0.0051, 0.0098, -0.0098)
   found = measured(rock(1, change))
   expect found.change.is_near(change, 1e-6) and found.quality.is_near(1.0, 1e-6)
+}
+
+test "any change is found that closely, in any rock" (seed: u8, amount: i16) {
+  change = 0.00989 * F64(amount) / 32768.0
+  expect measure(rock(Int(seed), 0.0), rock(Int(seed), change), usual) is :measured(found)
+    and found.change.is_near(change, 1e-6)
+}
+
+test "the shortest coda is less exact" {
+  change = each(-0.0071, 0.0004, 0.0093)
+  search = Search { ..usual, coda_start_seconds: 0.0, coda_end_seconds: 2.5 }
+  expect measured(rock(1, change), search).change.is_near(change, 1e-5)
+}
+
+test "a long coda's narrow peak isn't stepped over" {
+  (limit, change) = each((0.01, 0.00431), (0.1, -0.0731), (0.1, 0.0507))
+  search = Search { ..usual, coda_start_seconds: 280.0, coda_end_seconds: 300.0, max_change: limit }
+  expect measure(rock(1, 0.0, 340), rock(1, change, 340), search) is :measured(found)
+    and found.change.is_near(change, 1e-6)
+}
+
+test "of two stretches that both match, the better is reported" {
+  (stronger, weaker) = each((0.09, -0.06), (-0.06, 0.09), (-0.1, 0.0))
+  (a, b) = (rock(1, stronger), rock(1, weaker))
+  mixed = Stack { ..a, values: List.filled_by(1281, i => 0.55 * a.values[i] + 0.45 * b.values[i]) }
+  search = Search { ..usual, max_change: 0.12, min_quality: 0.3 }
+  expect measured(mixed, search).change.is_near(stronger, 0.002)
+}
+
+test "a change in the last hundredth of the search counts as at the limit" {
+  (limit, side) = (each(0.0005, 0.01, 0.1), each(-1.0, 1.0))
+  search = Search { ..usual, max_change: limit }
+  expect doubt(rock(1, side * 0.989 * limit), search) is none
+  expect doubt(rock(1, side * each(0.991, 0.9987) * limit), search) == :at_search_limit
+}
+
+test "no change past the search limit is reported as a smaller one" (amount: i16) {
+  past = 0.2 * F64(amount) / 32768.0
+  expect doubt(rock(1, if amount < 0 { past - 0.01 } else { past + 0.01 })) is not none
 }
 
 test "a wide search finds a change that skips whole cycles" {

@@ -21,6 +21,8 @@ export fn Day.new(settings: Settings, sample_count: Int) -> Day fails Problem {
     result.stations.is_empty()
       and result.analyzer.layout.day_size == sample_count
       and identical(result.analyzer.layout.settings, settings)
+      and (settings.window_seconds * settings.sample_rate).round().to_int()
+        == result.analyzer.layout.window_size
   }
 
   Day { analyzer: Analyzer.new(Layout.new(settings, sample_count)), stations: [] }
@@ -35,6 +37,7 @@ export fn Day.add_station(edit self, recording: Recording) -> Int fails Problem 
       and identical(@stations, old @stations + [windows.screen(@analyzer, recording)])
   }
 
+  claim succeeds == (windows.screen(@analyzer, recording) succeeds)
   claim if fails { identical(@stations, old @stations) }
   claim identical(@analyzer, old @analyzer)
 
@@ -51,6 +54,13 @@ export fn Day.correlate(self, first: Int, second: Int) -> Stack fails Problem {
   claim if succeeds {
     result.windows.offered == @analyzer.layout.day_size / @analyzer.layout.window_size
       and result.windows.adds_up()
+  }
+
+  // A window counts as a gap if either station has one, or else as an earthquake if either has one.
+  claim if succeeds {
+    (a, b, counts) = (@stations[first], @stations[second], result.windows)
+    counts.rejected.gap == gaps_among(a, b, counts.offered)
+      and counts.rejected.earthquake == earthquakes_among(a, b, counts.offered)
   }
 
   // The average is of the windows that are quiet at both stations, and of nothing else.
@@ -87,12 +97,30 @@ spec fn quiet_pairs(first: [Window], second: [Window], count: Int) -> [SpectrumP
   }
 }
 
+spec fn gaps_among(first: [Window], second: [Window], count: Int) -> Int {
+  range_list(0, count).count(i => either_has(first, second, i, :gap))
+}
+
+spec fn earthquakes_among(first: [Window], second: [Window], count: Int) -> Int {
+  range_list(0, count).count(i => {
+    either_has(first, second, i, :earthquake) and not either_has(first, second, i, :gap)
+  })
+}
+
+spec fn either_has(first: [Window], second: [Window], index: Int, reason: Reason) -> Bool {
+  (first.get(index) is some(:rejected(a)) and a == reason)
+    or (second.get(index) is some(:rejected(b)) and b == reason)
+}
+
 fn pair_up(first: [Window], second: [Window]) -> (List<SpectrumPair>, Tally) {
   require first.size == second.size
 
   var pairs = List<SpectrumPair>(), counts = Tally { offered: first.size }
   for i in 0..first.size {
     invariant identical(pairs, quiet_pairs(first, second, i)) and counts.used == pairs.size
+    invariant counts.rejected.gap == gaps_among(first, second, i)
+    invariant counts.rejected.earthquake == earthquakes_among(first, second, i)
+    invariant Tally { ..counts, offered: i }.adds_up()
 
     if first[i] is :quiet(a) and second[i] is :quiet(b) {
       pairs.push(SpectrumPair { first: a, second: b })

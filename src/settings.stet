@@ -46,7 +46,9 @@ pub type Layout {
 
 pub fn Layout.new(settings: Settings, day_size: Int) -> Layout fails Problem {
   claim if succeeds {
-    identical(result.settings, settings) and result.day_size == day_size
+    identical(result.settings, settings)
+      and result.day_size == day_size
+      and (settings.window_seconds * settings.sample_rate).round().to_int() == result.window_size
   }
 
   if not 1 <= day_size <= max_day_size { fail :bad_day_size }

@@ -41,7 +41,17 @@ export fn combine(stacks: [Stack]) -> Stack fails Problem {
     result.windows.adds_up()
       and result.windows.offered == stacks.sum(stack => stack.windows.offered)
       and result.windows.used == stacks.sum(stack => stack.windows.used)
+      and result.windows.rejected.gap == stacks.sum(stack => stack.windows.rejected.gap)
+      and result.windows.rejected.earthquake
+        == stacks.sum(stack => stack.windows.rejected.earthquake)
   }
+
+  // Valid stacks are combined if they're all alike, and their windows can be counted.
+  claim succeeds
+    == (not stacks.is_empty()
+      and stacks.all(stack => stack.is_valid())
+      and stacks.all(a => stacks.all(b => a.is_like(b)))
+      and stacks.sum(stack => stack.windows.offered) <= Int.max_value())
 
   if not stacks.all(stack => stack.is_valid()) { fail :bad_stack }
   longest = stacks.max_by(stack => stack.values.size) else fail :no_stacks

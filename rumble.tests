@@ -146,6 +146,27 @@ test "the smallest days work, whatever their samples" (samples: [F32; 12], size:
   expect day.correlate(station, station).values.all(x => x.abs() <= 1.0 + 1e-12)
 }
 
+test "any settings that are accepted give a valid stack" (window: u8, low: u8, high: u8, lag: u8) {
+  size = 4 + Int(window)
+  low_hz = F64(1 + Int(low) % (size / 2 - 1)) / F64(size)
+  settings = Settings {
+    sample_rate: 1.0,
+    window_seconds: F64(size),
+    band: Band { low_hz, high_hz: min(0.5, low_hz + (1.0 + F64(high) / 3.0) / F64(size)) },
+    max_lag_seconds: F64(size) * (1.0 + F64(lag)) / 512.0,
+    quake_ratio: 1000.0,
+  }
+
+  // Rounding can take a band that's at these limits just past them.
+  var day = Day.new(settings, 3 * size) catch :bad_band | :narrow_band { return }
+  for seed in 1..=2 {
+    _ = day.add_station(Recording { samples: noise(seed, 3 * size) })
+  }
+
+  stack = day.correlate(0, each(0, 1))
+  expect stack.is_valid() and stack.windows == Tally { offered: 3, used: 3 }
+}
+
 test "combining two days gives the average of one long day" {
   (a, b) = (noise(1, day_size), noise(2, day_size))
   split = 2 * window_size

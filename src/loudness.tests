@@ -26,3 +26,8 @@ test "a window that doesn't divide evenly has fewer blocks, and a short last one
   last = each(1.0, 2.0, 3.0)
   expect Loudness.of(motion + [last]).typical == last
 }
+
+test "a window has no more than 32 blocks" {
+  // Each block of two has one of each size. In blocks of one, the median would be 1.
+  expect Loudness.of(List.filled_by(33, i => if i % 2 == 0 { 1.0 } else { 7.0 })).typical == 5.0
+}

@@ -43,6 +43,28 @@ test "settings have to fit each other" {
   expect Layout.new(Settings { ..usual, quake_ratio: 1.0 }, day_size) fails :bad_quake_ratio
 }
 
+test "settings at the edge of what's allowed are accepted" {
+  expect Layout.new(usual, each(180_000, 1 << 40)) succeeds
+  expect Layout.new(Settings { ..usual, quake_ratio: 1.001 }, day_size) succeeds
+  expect Layout.new(Settings { ..usual, max_lag_seconds: each(1e-6, 900.0) }, day_size) succeeds
+
+  // This band is as low and as narrow as it can be, at one sample a minute or so.
+  slow = Settings {
+    ..with_band(1.0 / 2048.0, 2.0 / 2048.0),
+    sample_rate: 1.0 / 64.0,
+    window_seconds: 2048.0,
+  }
+
+  expect Layout.new(slow, 1350).window_count() == 42
+}
+
+test "a stack has 16 to 32 points in a cycle, whatever the band" {
+  high_hz = F64(each(6..=500)) / 10.0
+  expect 16.0
+    <= 1.0 / (Layout.new(with_band(0.5, high_hz), day_size).lag_step_seconds * high_hz)
+    < 32.0
+}
+
 test "the sizes fit their transforms" (window: u16, low: u8, high: u8, lag: u8) {
   settings = Settings {
     ..usual,
@@ -63,5 +85,5 @@ test "no settings cause a panic" (settings: Settings, size: Int) {
 }
 
 test "a day of an impossible size is refused" {
-  expect Layout.new(usual, each(-1, 0, Int.max_value())) fails :bad_day_size
+  expect Layout.new(usual, each(-1, 0, (1 << 40) + 1, Int.max_value())) fails :bad_day_size
 }

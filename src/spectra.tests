@@ -1,3 +1,4 @@
+import ./settings { Band, Settings }
 import ./synthetic { add_tone, noise, small, window_size }
 
 fn small_analyzer() -> Analyzer { Analyzer.new(Layout.new(small, window_size)) }
@@ -35,6 +36,19 @@ test "a window is faded over 5% of its length at each end" {
   for bin in small_analyzer().spectrum(motion) {
     expect least - 1e-12 <= bin.magnitude() <= most + 1e-12
   }
+}
+
+test "a spike's envelope is read to within 3%, wherever it falls between the points" {
+  // These bands have 128 and 169 bins. The first gets the fewest points that any band does.
+  band = Band { low_hz: 0.4, high_hz: each(0.899, 1.06) }
+  analyzer = Analyzer.new(Layout.new(Settings { ..small, band }, window_size))
+  var motion = List.filled(window_size, 0.0)
+  motion[each(200..216)] = 1.0
+
+  // Every bin is in step at the spike, so they add up.
+  height = 0.9 * F64(analyzer.layout.bin_count)
+  expect analyzer.envelope_in_band(analyzer.spectrum(motion)).max_by(x => x) is some(peak)
+    and 0.97 * height <= peak <= 1.001 * height
 }
 
 test "silence stays silent" {

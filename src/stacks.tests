@@ -49,6 +49,8 @@ test "a damaged stack is refused" {
     stack_of(1, [-1.1]),
     Stack { ..usual, lag_step_seconds: 0.0 },
     Stack { ..usual, lag_step_seconds: 0.05 },
+    Stack { ..usual, lag_step_seconds: 0.0313 },
+    Stack { ..usual, band: Band { low_hz: 2.0, high_hz: 2.0 } },
     Stack { ..usual, band: Band { low_hz: 0.0, high_hz: 2.0 } },
     Stack { ..usual, windows: Tally { offered: 2, used: 1 } },
   )

@@ -107,6 +107,21 @@ test "a sensor that's wired backward, or silent, is a poor match" {
   expect doubt(Stack { ..reference, values: reference.values.map(x => gain * x) }) == :poor_match
 }
 
+test "a faint coda is measured as well as a strong one" {
+  (before, after) = (each(1e-9, 1e-3, 1.0), each(1e-9, 1e-3, 1.0))
+  faster = rock(1, 0.001)
+  faint_reference = Stack { ..reference, values: reference.values.map(x => before * x) }
+  faint_current = Stack { ..faster, values: faster.values.map(x => after * x) }
+  expect measure(faint_reference, faint_current, usual) is :measured(found)
+    and found.change.is_near(0.001, 1e-6)
+    and found.quality.is_near(1.0, 1e-6)
+}
+
+test "a parabola's top is found between its points, and a level one has it in the middle" {
+  expect peak_offset(0.0, 3.0, 2.0) == 0.25 and peak_offset(1.0, 1.0, 0.0) == -0.5
+  expect peak_offset(1.0, 1.0, 1.0) == 0.0
+}
+
 test "a match is poor only below the lowest quality" {
   (same, other) = (rock(1, 0.002), rock(2, 0.0))
   noisy = Stack {

@@ -149,6 +149,20 @@ static void test_a_reference_may_be_in_the_callers_memory(const rumble_Day *day)
   rumble_drop_Stack(&stack);
 }
 
+static void test_a_ceiling_finds_shaking_that_lasts_most_of_the_day(void) {
+  volcano_record(0, 0, 0, RATE, samples, SAMPLES);
+  for (int minute = 6 * 60; minute < 24 * 60; minute++) volcano_shake(RATE, samples + minute * 60 * RATE);
+  samples[0] = NAN;
+
+  rumble_Day day = new_day();
+  rumble_Recording recording = {.samples = {samples, SAMPLES}, .ceiling = {.is_some = true, .value = 20000}};
+  EXPECT(rumble_Day_add_station(&day, &recording).kind == rumble_IntOrProblem_ok);
+  rumble_Stack stack = correlate(&day, 0, 0);
+  EXPECT(stack.windows.used == 11 && stack.windows.rejected.gap == 1 && stack.windows.rejected.earthquake == 36);
+  rumble_drop_Stack(&stack);
+  rumble_drop_Day(&day);
+}
+
 static void test_mistakes_are_refused_without_a_crash(void) {
   rumble_DayOrProblem unset = rumble_Day_new(&(rumble_Settings){0}, SAMPLES);
   EXPECT(unset.kind == rumble_DayOrProblem_failed && unset.failed == rumble_Problem_bad_sample_rate);
@@ -169,6 +183,7 @@ static void test_mistakes_are_refused_without_a_crash(void) {
 
 int main(void) {
   test_mistakes_are_refused_without_a_crash();
+  test_a_ceiling_finds_shaking_that_lasts_most_of_the_day();
 
   rumble_Day before = record_day(0, 0, STATIONS), after = record_day(1, -0.00123, STATIONS);
   test_every_pair_is_measured(&before, &after, -0.00123);

@@ -28,9 +28,10 @@
 - A pair's rejected window counts as a gap if either station has one, or else as an earthquake, or
   else as flat.
 - A station's background is the median level of its windows that have no gap and aren't flat. A
-  window's level is the median RMS of up to 32 blocks.
+  window's level is the median RMS of up to 32 blocks. Of two middle values, a median takes the lower.
+  Windows that are over the ceiling still count toward the background.
 - The raw check for an earthquake sees the whole window at full strength. The check in the band sees
-  it faded, as the average would, and takes its peak from the envelope, to within about 3%.
+  it faded, as the average would, and takes its peak from the envelope, which it reads to about 3%.
 - A gap that reaches outside the day is refused. A gap of no samples is ignored.
 - A stack has 16 to 32 points for each cycle of `high_hz`, whatever the sample rate.
 - Stacks are combined or compared only if their band, lag step and length are exactly equal.

@@ -49,23 +49,36 @@ four cores. Each station then holds about 3 MB.
 ## What's proved
 These hold for every call that returns.
 - **Gaps.** A window is rejected for a gap exactly when one of its samples is marked, NaN or infinite.
-- **Earthquakes.** In a quiet window, no swing is above the station's ceiling or the day's thresholds.
-  Working out those thresholds, and the swings from the samples, is only tested.
+  Any other is rejected as flat exactly when its samples are all equal.
+- **Earthquakes.** Each remaining window is quiet exactly when no swing is above the station's ceiling,
+  or above `quake_ratio` times the median level of those windows, either raw or in the band. Working
+  out a window's swings and its level from its samples is only tested.
 - **Averages.** A pair's average is made from the windows that are quiet at both stations, all of
   them and no others. The arithmetic of that average is only tested.
 - **Counts.** Every whole window of the day is offered, and the used and rejected ones add up to that
-  number. They still add up when days are combined.
+  number. A pair's window counts as a gap if either station has one, or else as an earthquake, or else
+  as flat. Combining days adds up each count.
 - **Unmeasured results.** A change is reported only if its quality reaches the minimum, it's inside
-  the search limits, and it matches better than both limits do. Working out a quality is only tested.
+  the search limits, and it matches better than both limits do. Each of those qualities is worked out
+  for the coda that the caller asked for. The arithmetic of a quality, and that it reads no other
+  lags, are only tested.
+- **Refusals.** A station is accepted exactly when its length, gaps and ceiling are right. Valid stacks
+  that are alike are combined, unless their counts overflow, and are measured by any sensible search
+  whose coda they reach. Telling whether stacks are valid, alike and long enough is only tested.
 
 ## What's only tested
-- The transforms, against their definitions, and the whitening and the correlations.
-- That earthquakes are found, that quiet windows are kept, and which reason a pair's rejection gets.
-- That the search finds the best stretch, with the right sign. On exact stacks, a search of ±1% finds
-  changes up to ±0.989% to one part in a million, if the coda lasts 20 cycles of `high_hz`. The shortest
-  coda is off by up to ten times that. From about ±0.99%, a change is `at_search_limit`. On the made-up volcano's noisy days, the reported percentage is within
-  0.02 of the truth. It hasn't been run on field data.
-- That good settings and stacks are accepted, and bad ones are refused with a `rumble_Problem`.
+- The transforms, against their definitions. Whole stacks, against a plain version in src/plain.tests,
+  which covers the detrending, both fades, the whitening and the correlations.
+- That shaking just over the caller's ratio is found, and shaking just under it is kept. That's tried
+  to 1% for a raw swing, 2% for a burst in the band, and 7% for a short jolt in the band.
+- That the search finds the best stretch, with the right sign, and reports it if it's good.
+  - On exact stacks, a search of ±1% finds changes up to ±0.989% to one part in a million, if the coda
+    lasts 20 cycles of `high_hz`. With 2.5 cycles, that's ten parts in a million.
+  - The last hundredth of a search counts as its limit. So there, a change beyond about ±0.99% comes
+    back as `at_search_limit`.
+  - On the made-up volcano's noisy days, the reported percentage is within 0.02 of the truth. It hasn't
+    been run on field data.
+- That good settings are accepted, and bad ones are refused, and which `rumble_Problem` a refusal gets.
 - The C side, with threads, and at the size above.
 
 Indexes and sums that aren't proved safe are checked at run time. If such a check fails, or memory

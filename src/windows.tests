@@ -4,8 +4,13 @@ import ./synthetic { add_burst, add_tone, noise, small, window_size }
 const day_size = 5 * window_size
 
 // Returns a letter for each window: q if it's quiet, or else the first letter of the reason.
-fn verdicts(recording: Recording, quake_ratio: F64 = small.quake_ratio) -> Text {
-  analyzer = Analyzer.new(Layout.new(Settings { ..small, quake_ratio }, recording.samples.size))
+fn verdicts(
+  recording: Recording,
+  quake_ratio: F64 = small.quake_ratio,
+  window_seconds: F64 = small.window_seconds,
+) -> Text {
+  settings = Settings { ..small, quake_ratio, window_seconds }
+  analyzer = Analyzer.new(Layout.new(settings, recording.samples.size))
   screen(analyzer, recording).map(letter).join("")
 }
 
@@ -92,6 +97,22 @@ test "an earthquake is found in the day's only whole window" {
   add_tone(edit samples[200..300], 0.7, 50.0)
   gaps = [Gap { first: window_size, count: 4 * window_size }]
   expect verdicts(Recording { samples, gaps }) == "egggg"
+}
+
+test "a swarm of short earthquakes isn't the background" {
+  // These last 6 s, and come every 100 s.
+  var samples = noise(10, 3 * 7200)
+  for start in 100..samples.size by 400 { add_tone(edit samples[start..][..24], 0.7, 1000.0) }
+  expect verdicts(Recording { samples }, window_seconds: 1800.0) == "eee"
+}
+
+test "shaking in just over half of just over half of the windows isn't the background" {
+  var samples = noise(11, day_size)
+  for index in 0..3 {
+    add_tone(edit samples[index * window_size + 96..][..288], 0.7, 1000.0)
+  }
+
+  expect verdicts(Recording { samples }) == "eeeqq"
 }
 
 test "shaking that lasts most of the day takes a ceiling to find" {

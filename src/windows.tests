@@ -115,6 +115,31 @@ test "shaking in just over half of just over half of the windows isn't the backg
   expect verdicts(Recording { samples }) == "eeeqq"
 }
 
+test "shaking for under half of the day is found, however it's spread" (length: u8, pause: u8) {
+  (seconds, is_under_hum) = (each(128, 600, 3600), each(false, true))
+  size = 4 * seconds
+  var samples = noise(12, 3 * size), expected = ""
+  if is_under_hum { add_hum(edit samples, 10.0) }
+
+  // Spells come until they've taken 45% of the day, counting 8 s more for each. They keep out of
+  // the fades, where the check in the band is weaker.
+  spell = 16 + Int(length)
+  var allowance = samples.size * 45 / 100
+  for start in 0..samples.size by size {
+    var at = start + size / 20, verdict = "q"
+    while at + spell <= start + size * 19 / 20 and spell + 32 <= allowance {
+      add_tone(edit samples[at..][..spell], 0.7, if is_under_hum { 100.0 } else { 1000.0 })
+      allowance -= spell + 32
+      at += spell + 32 + Int(pause)
+      verdict = "e"
+    }
+
+    expected.add(verdict)
+  }
+
+  expect verdicts(Recording { samples }, window_seconds: F64(seconds)) == expected
+}
+
 test "shaking that lasts most of the day takes a ceiling to find" {
   var samples = noise(7, day_size)
   add_tone(edit samples[window_size..], 0.7, 50.0)

@@ -27,8 +27,9 @@
 - A window whose samples are all equal is rejected as flat.
 - A pair's rejected window counts as a gap if either station has one, or else as an earthquake, or
   else as flat.
-- A station's background is the median level of its windows that have no gap and aren't flat. A
-  window's level is the median RMS of up to 32 blocks. Of two middle values, a median takes the lower.
+- A station's background is the median RMS of all the blocks in its windows that have no gap and aren't
+  flat. A block is a 32nd of a window, or up to 4 s if that's shorter. Of two middle values, a median
+  takes the lower.
   Windows that are over the ceiling still count toward the background.
 - The raw check for an earthquake sees the whole window at full strength. The check in the band sees
   it faded, as the average would, and takes its peak from the envelope, which it reads to about 3%.

@@ -37,7 +37,7 @@ out/rumble.h describes every type and field.
   Mark what's missing as a gap, or as NaN.
 - A stack doesn't know its stations, so keep each reference with its pair, in the same order.
 - If shaking may last for over half of a station's usable day, give the station a `ceiling`.
-  Without one, that shaking passes as the background.
+  Without one, that shaking passes as the background. Time is counted in blocks of up to 4 s.
 - Compare a coda of many cycles. A short one can match by chance, or a whole cycle off.
 - Free each Day with `rumble_drop_Day`, and each returned stack with `rumble_drop_Stack`.
 - Several threads may correlate one Day at once, but not while a station is being added. Leave each
@@ -51,8 +51,8 @@ These hold for every call that returns.
 - **Gaps.** A window is rejected for a gap exactly when one of its samples is marked, NaN or infinite.
   Any other is rejected as flat exactly when its samples are all equal.
 - **Earthquakes.** Each remaining window is quiet exactly when no swing is above the station's ceiling,
-  or above `quake_ratio` times the median level of those windows, either raw or in the band. Working
-  out a window's swings and its level from its samples is only tested.
+  or above `quake_ratio` times the median level of those windows' blocks, either raw or in the band.
+  Working out the swings and the levels from the samples is only tested.
 - **Averages.** A pair's average is made from the windows that are quiet at both stations, all of
   them and no others. The arithmetic of that average is only tested.
 - **Counts.** Every whole window of the day is offered, and the used and rejected ones add up to that
@@ -71,6 +71,7 @@ These hold for every call that returns.
   which covers the detrending, both fades, the whitening and the correlations.
 - That shaking just over the caller's ratio is found, and shaking just under it is kept. That's tried
   to 1% for a raw swing, 2% for a burst in the band, and 7% for a short jolt in the band.
+- That shaking for up to 45% of the day is found, whether it comes in long spells or as a swarm.
 - That the search finds the best stretch, with the right sign, and reports it if it's good.
   - On exact stacks, a search of ±1% finds changes up to ±0.989% to one part in a million, if the coda
     lasts 20 cycles of `high_hz`. With 2.5 cycles, that's ten parts in a million.

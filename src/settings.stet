@@ -15,8 +15,8 @@ pub data Settings {
   band: Band,
   // A correlation reaches at least this far on each side of zero.
   max_lag_seconds: F64,
-  // Shaking that peaks above this many times a station's background RMS is a large earthquake.
-  // Plain noise peaks at about 5, so 10 is a good start.
+  // Shaking that peaks above this many times a station's background is a large earthquake. That's
+  // its median RMS over a few seconds. Plain noise peaks at 5 to 7, so 10 is a good start.
   quake_ratio: F64,
 }
 

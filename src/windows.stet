@@ -52,18 +52,14 @@ spec fn is_flat(samples: [F32]) -> Bool {
   }
 }
 
-// The levels of the windows that are whole and not flat, whose median is the background.
+// The levels in the windows that are whole and not flat, whose median is the background.
 spec fn raw_levels(findings: [Finding]) -> [F64] {
-  findings.flat_map(finding => if finding is :candidate(window) {
-    [window.raw.typical]
-  } else {
-    []
-  })
+  findings.flat_map(finding => if finding is :candidate(window) { window.raw.levels } else { [] })
 }
 
 spec fn band_levels(findings: [Finding]) -> [F64] {
   findings.flat_map(finding => if finding is :candidate(window) {
-    [window.in_band.typical]
+    window.in_band.levels
   } else {
     []
   })
@@ -115,14 +111,15 @@ pub fn screen(analyzer: Analyzer, recording: Recording) -> List<Window> fails Pr
 
   // Those levels are the windows' own, and a window with a gap, or a flat one, has none.
   claim if succeeds {
-    findings = examine_all(analyzer, recording)
+    (findings, seconds) =
+      (examine_all(analyzer, recording), analyzer.layout.settings.window_seconds)
     findings.size == result.size and every i, finding in findings {
       if finding is :candidate(candidate) {
         motion = spectra.detrended(recording.samples[i * size..i * size + size])
         envelope = analyzer.envelope_in_band(analyzer.spectrum(motion))
         result[i] is :quiet(_) | :rejected(:earthquake)
-          and identical(candidate.raw, Loudness.of(motion))
-          and identical(candidate.in_band, Loudness.of_envelope(envelope))
+          and identical(candidate.raw, Loudness.of(motion, seconds))
+          and identical(candidate.in_band, Loudness.of_envelope(envelope, seconds))
       } else {
         result[i] is :rejected(:gap) | :rejected(:flat)
       }
@@ -167,10 +164,11 @@ fn examine(analyzer: Analyzer, recording: Recording, index: Int) -> Finding {
   samples = recording.samples[start..end]
   if samples.all(sample => sample == samples[0]) { return :rejected(:flat) }
 
+  seconds = analyzer.layout.settings.window_seconds
   motion = spectra.detrended(samples)
-  raw = Loudness.of(motion)
+  raw = Loudness.of(motion, seconds)
   spectrum = analyzer.spectrum(motion)
-  in_band = Loudness.of_envelope(analyzer.envelope_in_band(spectrum))
+  in_band = Loudness.of_envelope(analyzer.envelope_in_band(spectrum), seconds)
   :candidate(Candidate { raw, in_band, spectrum: analyzer.whitened(spectrum) })
 }
 
@@ -192,24 +190,19 @@ fn has_gap(recording: Recording, start: Int, end: Int) -> Bool {
 // Rejected windows are left out of the background, or a sensor that was dead for most of the day
 // would make an earthquake of everything else.
 fn thresholds_for(findings: [Finding], quake_ratio: F64) -> Thresholds {
-  claim if findings.any(finding => finding is :candidate(_)) {
-    identical(result.raw, quake_ratio * median(raw_levels(findings)))
-      and identical(result.in_band, quake_ratio * median(band_levels(findings)))
-  }
+  claim identical(result.raw, quake_ratio * median(raw_levels(findings)))
+  claim identical(result.in_band, quake_ratio * median(band_levels(findings)))
 
-  var raw = List<Loudness>(), in_band = List<Loudness>()
+  var raw = List<F64>(), in_band = List<F64>()
   for at, finding in findings {
-    invariant identical(raw.map(window => window.typical), raw_levels(findings[..at]))
-    invariant identical(in_band.map(window => window.typical), band_levels(findings[..at]))
+    invariant identical(raw, raw_levels(findings[..at]))
+    invariant identical(in_band, band_levels(findings[..at]))
 
     if finding is :candidate(candidate) {
-      raw.push(candidate.raw)
-      in_band.push(candidate.in_band)
+      raw.extend(candidate.raw.levels)
+      in_band.extend(candidate.in_band.levels)
     }
   }
-
-  // With no candidates, nothing is compared with these.
-  if raw.is_empty() { return Thresholds { raw: 0.0, in_band: 0.0 } }
 
   Thresholds {
     raw: loudness.quake_threshold(raw, quake_ratio),

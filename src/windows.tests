@@ -227,10 +227,11 @@ test "a high ceiling doesn't excuse an earthquake" {
   expect verdicts(Recording { samples, ceiling: each(1e6, F64.infinity()) }) == "qqeqq"
 }
 
-test "the background is the median window's level, and the lower of two" {
+test "the background is the day's median level, and the lower of two" {
+  // The spike raises one block, so where there's a tie, it goes in the louder half.
   (levels, background) = each(
     ([4.0, 1.0, 3.0, 5.0, 2.0], 3.0),
-    ([4.0, 0.0, 3.0, 5.0, 2.0], 3.0),
+    ([3.0, 0.0, 4.0, 5.0, 2.0], 3.0),
     ([0.0, 0.0, 3.0, 0.0, 2.0], 2.0),
   )
   var samples = List<F32>()

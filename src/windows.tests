@@ -147,6 +147,14 @@ test "shaking that lasts most of the day takes a ceiling to find" {
   expect verdicts(Recording { samples, ceiling: 10.0 }) == "qeeee"
 }
 
+test "shaking over the ceiling doesn't hide a smaller earthquake" {
+  var samples = noise(7, day_size)
+  add_tone(edit samples[2200..2300], 0.7, 50.0)
+  expect verdicts(Recording { samples, ceiling: 100.0 }) == "qqqqe"
+  add_tone(edit samples[..3 * window_size], 0.7, 1000.0)
+  expect verdicts(Recording { samples, ceiling: 100.0 }) == "eeeqe"
+}
+
 test "what fills a gap doesn't count toward the background" {
   var samples = noise(8, day_size)
   add_tone(edit samples[..3 * window_size], 0.7, 1e6)

@@ -155,6 +155,44 @@ test "shaking over the ceiling doesn't hide a smaller earthquake" {
   expect verdicts(Recording { samples, ceiling: 100.0 }) == "eeeqe"
 }
 
+type Weather = calm | small_quake | small_tremor | large_quake | large_tremor
+
+// Only what's large is over a ceiling of 300. A tremor fills its window.
+fn day_with(weather: [Weather]) -> List<F32> {
+  var samples = noise(13, weather.size * window_size)
+  for index, kind in weather {
+    edit window = samples[index * window_size..][..window_size]
+    match kind {
+      :calm => {}
+      :small_quake => add_tone(edit window[200..300], 0.7, 50.0)
+      :small_tremor => add_tone(edit window, 0.7, 50.0)
+      :large_quake => add_tone(edit window[200..300], 0.7, 1000.0)
+      :large_tremor => add_tone(edit window, 0.7, 1000.0)
+    }
+  }
+
+  samples
+}
+
+test "a window is used only if it would be without the ceiling, and without what's over it" (
+  weather: [Weather; 5],
+  is_under_hum: Bool,
+) {
+  var samples = day_with(weather), gaps = List<Gap>()
+  if is_under_hum { add_hum(edit samples, 5.0) }
+  for index, kind in weather {
+    if kind is :large_quake | :large_tremor {
+      gaps.push(Gap { first: index * window_size, count: window_size })
+    }
+  }
+
+  without_ceiling = verdicts(Recording { samples })
+  without_large = verdicts(Recording { samples, gaps })
+  for i, verdict in verdicts(Recording { samples, ceiling: 300.0 }).bytes {
+    expect verdict == if without_ceiling[i] == 'q' and without_large[i] == 'q' { 'q' } else { 'e' }
+  }
+}
+
 test "what fills a gap doesn't count toward the background" {
   var samples = noise(8, day_size)
   add_tone(edit samples[..3 * window_size], 0.7, 1e6)

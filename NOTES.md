@@ -30,7 +30,8 @@
 - A station's background is the median RMS of all the blocks in its windows that have no gap and aren't
   flat. A block is a 32nd of a window, or up to 4 s if that's shorter. Of two middle values, a median
   takes the lower.
-  Windows that are over the ceiling still count toward the background.
+- A station with a ceiling has a second background, from just the windows that are under it. A quiet
+  window has to pass against both, so a ceiling never lets a window in.
 - The raw check for an earthquake sees the whole window at full strength. The check in the band sees
   it faded, as the average would, and takes its peak from the envelope, which it reads to about 3%.
 - A gap that reaches outside the day is refused. A gap of no samples is ignored.

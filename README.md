@@ -52,7 +52,8 @@ These hold for every call that returns.
   Any other is rejected as flat exactly when its samples are all equal.
 - **Earthquakes.** Each remaining window is quiet exactly when no swing is above the station's ceiling,
   or above `quake_ratio` times the median level of those windows' blocks, either raw or in the band.
-  Working out the swings and the levels from the samples is only tested.
+  That has to hold both with and without the windows over the ceiling in the median. Working out the
+  swings and the levels from the samples is only tested.
 - **Averages.** A pair's average is made from the windows that are quiet at both stations, all of
   them and no others. The arithmetic of that average is only tested.
 - **Counts.** Every whole window of the day is offered, and the used and rejected ones add up to that

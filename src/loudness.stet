@@ -34,6 +34,7 @@ pub spec fn stays_under(motion: [F64], highest: F64) -> Bool {
 // Returns the loudness of motion that lasts for `seconds`.
 pub fn Loudness.of(motion: [F64], seconds: F64) -> Loudness {
   require not motion.is_empty()
+  claim every highest: F64 { (result.peak <= highest) == stays_under(motion, highest) }
 
   longest = F64(motion.size) * max_block_seconds / seconds
   block_size = longest.to_int_clamped(1, motion.size.ceil_div(blocks_per_window))
@@ -43,6 +44,7 @@ pub fn Loudness.of(motion: [F64], seconds: F64) -> Loudness {
 // Returns the loudness of a wave that has this envelope. Its RMS is its amplitude over root 2.
 pub fn Loudness.of_envelope(envelope: [F64], seconds: F64) -> Loudness {
   require not envelope.is_empty()
+  claim every highest: F64 { (result.peak <= highest) == stays_under(envelope, highest) }
 
   whole = Loudness.of(envelope, seconds)
   Loudness { peak: whole.peak, levels: whole.levels.map(level => level * F64(0.5).sqrt()) }

@@ -34,7 +34,7 @@ data Candidate { raw: Loudness, in_band: Loudness, spectrum: List<Complex> }
 type Finding = candidate(Candidate) | rejected(Reason)
 
 // The highest peaks that aren't earthquakes.
-data Thresholds { raw: F64, in_band: F64 }
+data Thresholds { ceiling: F64, raw: F64, in_band: F64 }
 
 // Whether any sample from `start` up to `end` is marked as a gap, or isn't a number.
 pub spec fn is_broken(recording: Recording, start: Int, end: Int) -> Bool {
@@ -52,17 +52,31 @@ spec fn is_flat(samples: [F32]) -> Bool {
   }
 }
 
-// The levels in the windows that are whole and not flat, whose median is the background.
-spec fn raw_levels(findings: [Finding]) -> [F64] {
-  findings.flat_map(finding => if finding is :candidate(window) { window.raw.levels } else { [] })
+// The levels in the windows that are whole, not flat and under the ceiling, whose median is the
+// background.
+spec fn raw_levels(findings: [Finding], ceiling: F64) -> [F64] {
+  findings.flat_map(finding => match finding {
+    :candidate(window) if window.raw.peak <= ceiling => window.raw.levels
+    else => []
+  })
 }
 
-spec fn band_levels(findings: [Finding]) -> [F64] {
-  findings.flat_map(finding => if finding is :candidate(window) {
-    window.in_band.levels
-  } else {
-    []
+spec fn band_levels(findings: [Finding], ceiling: F64) -> [F64] {
+  findings.flat_map(finding => match finding {
+    :candidate(window) if window.raw.peak <= ceiling => window.in_band.levels
+    else => []
   })
+}
+
+// Whether the samples stay under the ceiling, and under the caller's multiple of the median level
+// of the windows that are under it, both raw and in the band.
+spec fn is_calm(analyzer: Analyzer, samples: [F32], findings: [Finding], ceiling: F64) -> Bool {
+  ratio = analyzer.layout.settings.quake_ratio
+  motion = spectra.detrended(samples)
+  envelope = analyzer.envelope_in_band(analyzer.spectrum(motion))
+  stays_under(motion, ceiling)
+    and stays_under(motion, ratio * median(raw_levels(findings, ceiling)))
+    and stays_under(envelope, ratio * median(band_levels(findings, ceiling)))
 }
 
 // Returns each of the day's windows, with its whitened spectrum if it's quiet.
@@ -93,18 +107,15 @@ pub fn screen(analyzer: Analyzer, recording: Recording) -> List<Window> fails Pr
     }
   }
 
-  // The rest are quiet exactly when they stay under the ceiling, and under the caller's multiple of
-  // the day's median level, both raw and in the band.
+  // The rest are quiet exactly when they're calm both with the station's ceiling and without it.
   claim if succeeds {
-    (findings, ratio) = (examine_all(analyzer, recording), analyzer.layout.settings.quake_ratio)
+    findings = examine_all(analyzer, recording)
     every i, window in result {
       if window is :quiet(_) | :rejected(:earthquake) {
-        motion = spectra.detrended(recording.samples[i * size..i * size + size])
-        envelope = analyzer.envelope_in_band(analyzer.spectrum(motion))
+        samples = recording.samples[i * size..i * size + size]
         (window is :quiet(_))
-          == (stays_under(motion, recording.ceiling else F64.infinity())
-            and stays_under(motion, ratio * median(raw_levels(findings)))
-            and stays_under(envelope, ratio * median(band_levels(findings))))
+          == (is_calm(analyzer, samples, findings, recording.ceiling else F64.infinity())
+            and is_calm(analyzer, samples, findings, F64.infinity()))
       }
     }
   }
@@ -143,9 +154,23 @@ pub fn screen(analyzer: Analyzer, recording: Recording) -> List<Window> fails Pr
   if not recording.gaps.all(gap => is_within(gap, day_size)) { fail :bad_gap }
   if recording.ceiling is some(ceiling) and not ceiling > 0.0 { fail :bad_ceiling }
 
-  findings = examine_all(analyzer, recording)
-  thresholds = thresholds_for(findings, analyzer.layout.settings.quake_ratio)
-  findings.map(finding => judge(finding, thresholds, recording.ceiling))
+  // A window has to pass against two backgrounds. Shaking that's over the ceiling can raise the
+  // whole day's, and leaving it out can leave little but a tremor that's under the ceiling.
+  (findings, ratio) = (examine_all(analyzer, recording), analyzer.layout.settings.quake_ratio)
+  whole_day = thresholds_for(findings, ratio, F64.infinity())
+  under_ceiling = thresholds_for(findings, ratio, recording.ceiling else F64.infinity())
+
+  // Comparing a window's two peaks is the same as comparing each of its swings.
+  prove every i, finding in findings {
+    if finding is :candidate(window) {
+      samples = recording.samples[i * size..i * size + size]
+      is_quiet(window, whole_day) == is_calm(analyzer, samples, findings, whole_day.ceiling)
+        and is_quiet(window, under_ceiling)
+          == is_calm(analyzer, samples, findings, under_ceiling.ceiling)
+    }
+  }
+
+  findings.map(finding => judge(finding, whole_day, under_ceiling))
 }
 
 fn is_within(gap: Gap, day_size: Size) -> Bool {
@@ -187,38 +212,42 @@ fn has_gap(recording: Recording, start: Int, end: Int) -> Bool {
   not recording.samples[start..end].all(sample => sample.is_finite())
 }
 
-// Rejected windows are left out of the background, or a sensor that was dead for most of the day
-// would make an earthquake of everything else.
-fn thresholds_for(findings: [Finding], quake_ratio: F64) -> Thresholds {
-  claim identical(result.raw, quake_ratio * median(raw_levels(findings)))
-  claim identical(result.in_band, quake_ratio * median(band_levels(findings)))
+// Gaps and flat windows are left out of the background, or a sensor that was dead for most of the
+// day would make an earthquake of everything else.
+fn thresholds_for(findings: [Finding], quake_ratio: F64, ceiling: F64) -> Thresholds {
+  claim identical(result.ceiling, ceiling)
+  claim identical(result.raw, quake_ratio * median(raw_levels(findings, ceiling)))
+  claim identical(result.in_band, quake_ratio * median(band_levels(findings, ceiling)))
 
   var raw = List<F64>(), in_band = List<F64>()
   for at, finding in findings {
-    invariant identical(raw, raw_levels(findings[..at]))
-    invariant identical(in_band, band_levels(findings[..at]))
+    invariant identical(raw, raw_levels(findings[..at], ceiling))
+    invariant identical(in_band, band_levels(findings[..at], ceiling))
 
-    if finding is :candidate(candidate) {
+    if finding is :candidate(candidate) and candidate.raw.peak <= ceiling {
       raw.extend(candidate.raw.levels)
       in_band.extend(candidate.in_band.levels)
     }
   }
 
   Thresholds {
+    ceiling,
     raw: loudness.quake_threshold(raw, quake_ratio),
     in_band: loudness.quake_threshold(in_band, quake_ratio),
   }
 }
 
-fn judge(finding: Finding, thresholds: Thresholds, ceiling: F64?) -> Window {
+fn judge(finding: Finding, whole_day: Thresholds, under_ceiling: Thresholds) -> Window {
   match finding {
     :rejected(reason) => :rejected(reason)
-    :candidate(candidate) if is_quiet(candidate, thresholds, ceiling) => :quiet(candidate.spectrum)
+    :candidate(window) if is_quiet(window, whole_day) and is_quiet(window, under_ceiling) =>
+      :quiet(window.spectrum)
     :candidate(_) => :rejected(:earthquake)
   }
 }
 
-fn is_quiet(candidate: Candidate, thresholds: Thresholds, ceiling: F64?) -> Bool {
-  if ceiling is some(highest) and not candidate.raw.peak <= highest { return false }
-  candidate.raw.peak <= thresholds.raw and candidate.in_band.peak <= thresholds.in_band
+fn is_quiet(candidate: Candidate, thresholds: Thresholds) -> Bool {
+  candidate.raw.peak <= thresholds.ceiling
+    and candidate.raw.peak <= thresholds.raw
+    and candidate.in_band.peak <= thresholds.in_band
 }

@@ -14,9 +14,9 @@ const usual = Search {
 
 // Returns a stack for rock whose speed has changed by `change`. It's a sum of tones, so it's exact
 // at every stretch, and shares no interpolation with the code.
-fn rock(seed: Int, change: F64, reach_seconds: Size = 40) -> Stack {
+fn rock(seed: Int, change: F64, reach_seconds: Size = 40, low_hz: F64 = 0.4) -> Stack {
   var rng = random.new(seed)
-  tones = List.filled_by(12, _ => (0.4 + 0.6 * rng.float(), tau * rng.float()))
+  tones = List.filled_by(12, _ => (low_hz + (1.0 - low_hz) * rng.float(), tau * rng.float()))
   side = 16 * reach_seconds
   values = List.filled_by(2 * side + 1, i => {
     seconds = F64(i - side) * lag_step * (1.0 + change)
@@ -25,7 +25,7 @@ fn rock(seed: Int, change: F64, reach_seconds: Size = 40) -> Stack {
 
   Stack {
     windows: Tally { offered: 1, used: 1 },
-    band: Band { low_hz: 0.4, high_hz: 1.0 },
+    band: Band { low_hz, high_hz: 1.0 },
     lag_step_seconds: lag_step,
     values,
   }
@@ -65,6 +65,19 @@ test "a long coda's narrow peak isn't stepped over" {
   search = Search { ..usual, coda_start_seconds: 280.0, coda_end_seconds: 300.0, max_change: limit }
   expect measure(rock(1, 0.0, 340), rock(1, change, 340), search) is :measured(found)
     and found.change.is_near(change, 1e-6)
+}
+
+test "in a narrow band, the best peak isn't mistaken for the one a cycle away" {
+  search = Search { ..usual, coda_start_seconds: 400.0, coda_end_seconds: 425.0 }
+  before = rock(3, 0.0, 440, 0.95)
+  expect measure(before, rock(3, 0.0005, 440, 0.95), search) is :measured(found)
+    and found.change.is_near(0.0005, 1e-6)
+}
+
+test "a best peak at the search limit isn't passed over for the one a cycle away" {
+  search = Search { ..usual, coda_start_seconds: 400.0, coda_end_seconds: 425.0 }
+  expect measure(rock(3, 0.0, 440, 0.95), rock(3, 0.00994, 440, 0.95), search) is :unmeasured(why)
+    and why.reason is :at_search_limit
 }
 
 test "of two stretches that both match, the better is reported" {

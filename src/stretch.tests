@@ -80,6 +80,31 @@ test "a best peak at the search limit isn't passed over for the one a cycle away
     and why.reason is :at_search_limit
 }
 
+test "the true stretch is found, whatever the band and the coda" (
+  seed: u8,
+  delay: u8,
+  amount: i16,
+) {
+  (low_hz, seconds) = each((0.4, 20.0), (0.9, 20.0), (0.95, 21.0))
+  start = 5 + 2 * Int(delay)
+  search = Search {
+    ..usual,
+    coda_start_seconds: F64(start),
+    coda_end_seconds: F64(start) + seconds,
+  }
+
+  before = rock(Int(seed), 0.0, start + 30, low_hz)
+
+  // One change is anywhere inside the search, and the other is in its last hundredth.
+  share = F64(amount) / 32768.0
+  for change in [0.00989 * share, (if amount < 0 { -0.0099 } else { 0.0099 }) + 0.0001 * share] {
+    match measure(before, rock(Int(seed), change, start + 30, low_hz), search) {
+      :measured(found) => expect found.change.is_near(change, 1e-6)
+      :unmeasured(why) => expect why.reason is :at_search_limit and change.abs() > 0.00989
+    }
+  }
+}
+
 test "of two stretches that both match, the better is reported" {
   (stronger, weaker) = each((0.09, -0.06), (-0.06, 0.09), (-0.1, 0.0))
   (a, b) = (rock(1, stronger), rock(1, weaker))

@@ -153,11 +153,27 @@ fn best_change(coda: Coda, reference: [F64], current: [F64], max_change: F64) ->
   changes = List.filled_by(2 * steps + 1, i => max_change * (F64(i - steps) / F64(steps)))
   qualities = changes.map(change => coda.quality(reference, current, change))
 
-  best = qualities.find_max_by(quality => quality) else panic("some stretches were tried")
-  if best == 0 or best == 2 * steps { return changes[best] }
+  // A step can miss a peak's top by 2% in quality, and in a narrow band the next peak is nearly as
+  // high. So the peaks are compared by their tops.
+  peaks = peaks_of(qualities)
+  tops = peaks.map(peak => max_change * (top_of(qualities, peak) / F64(steps) - 1.0))
+  best = tops.find_max_by(top => coda.quality(reference, current, top))
+    else panic("the highest quality is a peak")
+  if peaks[best] == 0 or peaks[best] == 2 * steps { changes[peaks[best]] } else { tops[best] }
+}
 
-  offset = peak_offset(qualities[best - 1], qualities[best], qualities[best + 1])
-  changes[best] + offset * max_change / F64(steps)
+// Returns the positions where the values stop rising, which may be at either end.
+fn peaks_of(values: [F64]) -> List<Int> {
+  List.filled_by(values.size, i => i).filter(i => {
+    (i == 0 or values[i] > values[i - 1]) and (i == values.size - 1 or values[i] >= values[i + 1])
+  })
+}
+
+// Returns where a peak has its top, between the values and no farther out than their ends.
+fn top_of(values: [F64], peak: Int) -> F64 {
+  middle = peak.clamp(1, values.size - 2)
+  offset = peak_offset(values[middle - 1], values[middle], values[middle + 1])
+  F64(middle) + offset.clamp(-1.0, 1.0)
 }
 
 // Returns how many steps from the middle point a parabola through the three has its top.

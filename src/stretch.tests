@@ -105,6 +105,12 @@ test "the true stretch is found, whatever the band and the coda" (
   }
 }
 
+test "a lopsided peak's top is found to one part in a million" {
+  search = Search { ..usual, coda_start_seconds: 211.0, coda_end_seconds: 231.0 }
+  stack = rock(217, 0.0, 241, 0.9)
+  expect measure(stack, stack, search) is :measured(found) and found.change.is_near(0.0, 1e-6)
+}
+
 test "of two stretches that both match, the better is reported" {
   (stronger, weaker) = each((0.09, -0.06), (-0.06, 0.09), (-0.1, 0.0))
   (a, b) = (rock(1, stronger), rock(1, weaker))

@@ -159,7 +159,13 @@ fn best_change(coda: Coda, reference: [F64], current: [F64], max_change: F64) ->
   tops = peaks.map(peak => max_change * (top_of(qualities, peak) / F64(steps) - 1.0))
   best = tops.find_max_by(top => coda.quality(reference, current, top))
     else panic("the highest quality is a peak")
-  if peaks[best] == 0 or peaks[best] == 2 * steps { changes[peaks[best]] } else { tops[best] }
+  if peaks[best] == 0 or peaks[best] == 2 * steps { return changes[peaks[best]] }
+
+  // A lopsided peak isn't quite a parabola, so its top is found again from closer points.
+  fine_step = max_change / F64(8 * steps)
+  nearby =
+    [-fine_step, 0.0, fine_step].map(move => coda.quality(reference, current, tops[best] + move))
+  tops[best] + (top_of(nearby, 1) - 1.0) * fine_step
 }
 
 // Returns the positions where the values stop rising, which may be at either end.

@@ -5,6 +5,17 @@
   chosen multiple of the station's background that day, either in the raw signal or in the measured
   band. Shaking that lasts over half of the day becomes that background, so a caller can also give
   each station a fixed ceiling.
+- **Should an earthquake count if a window's fade hides it?** The check in the band sees the window
+  faded. So under a swell that's too loud for the raw check, a 10 s earthquake of 50 times the
+  background passes in the first 10 s of a half-hour window, though not 10 s later. The average gets it
+  just as faded. The alternative is a second check, on windows that straddle the joins.
+- **Should a match that could be a whole cycle off be unmeasured?** Here the best stretch inside the
+  search is reported. With a band of 0.75 to 1 Hz, a coda from 60 to 80 s and a search of ±1%, a change
+  of about 1.8% can read as nearly none, with a quality of 0.72. The alternative is to look past the
+  limits too, which needs longer stacks, or to refuse such a coda.
+- **Is a sensor dead if it still flickers?** Here only a window of equal samples is flat. If a sensor
+  flickers by a count for over half of the day, that's its background, and its good windows are
+  rejected as earthquakes, unless the caller marks the dead time as a gap.
 - **How poor is a "poor match"?** The caller chooses the lowest correlation coefficient to accept.
 - **Where does the reference come from?** The library averages the days that the caller picks, and
   the caller stores the result.
@@ -29,11 +40,12 @@
   else as flat.
 - A station's background is the median RMS of all the blocks in its windows that have no gap and aren't
   flat. A block is a 32nd of a window, or up to 4 s if that's shorter. Of two middle values, a median
-  takes the lower.
+  takes the lower. For a swell that's slower than a block, that's up to a third below its RMS.
 - A station with a ceiling has a second background, from just the windows that are under it. A quiet
   window has to pass against both, so a ceiling never lets a window in.
 - The raw check for an earthquake sees the whole window at full strength. The check in the band sees
   it faded, as the average would, and takes its peak from the envelope, which it reads to about 3%.
+- Rounding can get a band refused if it's exactly as low, or as narrow, as `1 / window_seconds`.
 - A gap that reaches outside the day is refused. A gap of no samples is ignored.
 - A stack has 16 to 32 points for each cycle of `high_hz`, whatever the sample rate.
 - Stacks are combined or compared only if their band, lag step and length are exactly equal.

@@ -39,6 +39,8 @@ out/rumble.h describes every type and field.
 - If shaking may last for over half of a station's usable day, give the station a `ceiling`.
   Without one, that shaking passes as the background. Time is counted in blocks of up to 4 s.
 - Compare a coda of many cycles. A short one can match by chance, or a whole cycle off.
+- In a narrow band, have the coda end at least twice as late as it starts. Otherwise a change beyond
+  the search limit can match a whole cycle off, and come back as a small, measured one.
 - Free each Day with `rumble_drop_Day`, and each returned stack with `rumble_drop_Stack`.
 - Several threads may correlate one Day at once, but not while a station is being added. Leave each
   call about 1.1 MB of stack.
@@ -51,9 +53,10 @@ These hold for every call that returns.
 - **Gaps.** A window is rejected for a gap exactly when one of its samples is marked, NaN or infinite.
   Any other is rejected as flat exactly when its samples are all equal.
 - **Earthquakes.** Each remaining window is quiet exactly when no swing is above the station's ceiling,
-  or above `quake_ratio` times the median level of those windows' blocks, either raw or in the band.
-  That has to hold both with and without the windows over the ceiling in the median. Working out the
-  swings and the levels from the samples is only tested.
+  or above `quake_ratio` times its background, either raw or in the band. The background is the median
+  level in those windows, or in just the ones under the ceiling if that's lower. Working out the swings
+  and the levels from the samples is only tested. The check in the band is weaker in the first and last
+  5% of a window, which are faded.
 - **Averages.** A pair's average is made from the windows that are quiet at both stations, all of
   them and no others. The arithmetic of that average is only tested.
 - **Counts.** Every whole window of the day is offered, and the used and rejected ones add up to that
@@ -61,8 +64,8 @@ These hold for every call that returns.
   as flat. Combining days adds up each count.
 - **Unmeasured results.** A change is reported only if its quality reaches the minimum, it's inside
   the search limits, and it matches better than both limits do. Each of those qualities is worked out
-  for the coda that the caller asked for. The arithmetic of a quality, and that it reads no other
-  lags, are only tested.
+  for the coda that the caller asked for. The arithmetic of a quality, that it reads no other lags,
+  and that no other stretch matches better, are only tested.
 - **Refusals.** A station is accepted exactly when its length, gaps and ceiling are right. Valid stacks
   that are alike are combined, unless their counts overflow, and are measured by any sensible search
   whose coda they reach. Telling whether stacks are valid, alike and long enough is only tested.
@@ -75,7 +78,7 @@ These hold for every call that returns.
 - That shaking for up to 45% of the day is found, whether it comes in long spells or as a swarm.
 - That the search finds the best stretch, with the right sign, and reports it if it's good.
   - On exact stacks, a search of ±1% finds changes up to ±0.989% to one part in a million, if the coda
-    lasts 20 cycles of `high_hz`. With 2.5 cycles, that's ten parts in a million.
+    lasts 20 cycles of `high_hz`. With 2.5 cycles, it can be off by over ten parts in a million.
   - The last hundredth of a search counts as its limit. So there, a change beyond about ±0.99% comes
     back as `at_search_limit`.
   - On the made-up volcano's noisy days, the reported percentage is within 0.02 of the truth. It hasn't

@@ -39,8 +39,9 @@ out/rumble.h describes every type and field.
 - If shaking may last for over half of a station's usable day, give the station a `ceiling`.
   Without one, that shaking passes as the background. Time is counted in blocks of up to 4 s.
 - Compare a coda of many cycles. A short one can match by chance, or a whole cycle off.
-- In a narrow band, have the coda end at least twice as late as it starts. Otherwise a change beyond
-  the search limit can match a whole cycle off, and come back as a small, measured one.
+- In a narrow band, a change beyond the search limit can match a whole cycle off, and come back as a
+  small, measured one. A wider band, an earlier start to the coda or a higher `min_quality` makes that
+  less likely.
 - Free each Day with `rumble_drop_Day`, and each returned stack with `rumble_drop_Stack`.
 - Several threads may correlate one Day at once, but not while a station is being added. Leave each
   call about 1.1 MB of stack.

@@ -144,6 +144,52 @@ test "a change far past the search limit is unmeasured" {
   expect doubt(rock(1, each(0.02, 0.05, 0.1, -0.02, -0.05, -0.1))) is not none
 }
 
+// Returns a stack of eleven tones from 0.75 to 1 Hz. In the coda of `late`, it nearly repeats when
+// it's stretched by 1.6%.
+fn chord(change: F64, reach_seconds: F64 = 90.0) -> Stack {
+  side = (reach_seconds / lag_step).to_int() else panic("the reach is finite")
+  values = List.filled_by(2 * side + 1, i => {
+    seconds = F64(i - side) * lag_step * (1.0 + change)
+    tones = List.filled_by(11, k => (tau * (0.75 + F64(k) / 40.0) * seconds + F64(k * k)).cos())
+    math.sum_of(tones, tone => tone) / 11.0
+  })
+
+  Stack { ..reference, band: Band { low_hz: 0.75, high_hz: 1.0 }, values }
+}
+
+const late = Search {
+  coda_start_seconds: 60.0,
+  coda_end_seconds: 80.0,
+  max_change: 0.01,
+  min_quality: 0.6,
+}
+
+test "a large change that matches a cycle off isn't reported as nearly none" {
+  (change, reason, quality) = each(
+    (-0.016, Doubt.at_search_limit, "0.72"),
+    (0.018, Doubt.at_search_limit, "0.70"),
+    (-0.032, Doubt.poor_match, "0.26"),
+  )
+  expect measure(chord(0.0), chord(change), late) is :unmeasured(why)
+    and why.reason == reason
+    and why.quality?.to_fixed(2) == quality
+}
+
+test "a change inside the search is measured, though it also matches a cycle off" {
+  (change, max_change) = each((0.0005, 0.01), (-0.009, 0.01), (-0.016, 0.03))
+  expect measure(chord(0.0), chord(change), Search { ..late, max_change }) is :measured(found)
+    and found.change.is_near(change, 1e-6)
+    and found.quality.to_fixed(2) == "1.00"
+}
+
+test "stacks that are too short for the whole look are still compared" {
+  before = chord(0.0, 81.5)
+  expect measure(before, chord(0.018, 81.5), late) is :unmeasured(why)
+    and why.reason is :at_search_limit
+  expect measure(before, chord(0.0005, 81.5), late) is :measured(found)
+    and found.change.is_near(0.0005, 1e-6)
+}
+
 test "other rock is a poor match" { expect doubt(rock(each(2..6), 0.0)) == :poor_match }
 
 test "a sensor that's wired backward, or silent, is a poor match" {

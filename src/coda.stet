@@ -6,6 +6,10 @@ pub data Coda { first: Size, last: Size }
 // Returns how many lags a stack needs on each side, to be stretched for any change up to this.
 pub fn Coda.reach(self, max_change: F64) -> F64 { F64(@last) / (1.0 - max_change) + 3.0 }
 
+// Returns the most negative change that can be tried on stacks with this many lags on each side.
+// The cubic needs a value beyond the place that it reads, and rounding needs a little room.
+pub fn Coda.slowest_change(self, lags: Size) -> F64 { F64(@last) / (F64(lags) - 1.001) - 1.0 }
+
 // Returns the correlation coefficient of the two codas, supposing that the speed has changed by the
 // fraction `change`. A wave that took t in the reference would now take t / (1 + change). Silence
 // matches nothing, and gets 0.

@@ -33,6 +33,14 @@ test "both sides of the coda count, and nothing outside it" {
   expect coda.quality(wave(0.0), current, 0.0) < 0.95
 }
 
+test "the slowest change that can be tried reads up to a stack's last values" (lags: u16) {
+  side = 404 + Int(lags)
+  ones = List.filled(2 * side + 1, 1.0)
+  change = coda.slowest_change(side)
+  expect F64(side) - 1.01 < 400.0 / (1.0 + change) < F64(side) - 1.0
+  expect coda.quality(ones, ones, change).is_near(1.0, 1e-12)
+}
+
 test "silence matches nothing" {
   silence = List.filled(1001, 0.0)
   expect coda.quality(silence, wave(0.0), 0.0) == 0.0

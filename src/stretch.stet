@@ -65,6 +65,12 @@ export fn measure(reference: Stack, current: Stack, search: Search) -> Measureme
       and found.quality > quality_at(reference, current, search, search.max_change)
   }
 
+  // It matches better than 5% faster does, and than 5% slower or the slowest that can be tried.
+  claim if succeeds and result is :measured(found) and search.max_change < 0.05 {
+    found.quality > quality_at(reference, current, search, 0.05)
+      and found.quality > quality_at(reference, current, search, slowest_look(reference, search))
+  }
+
   // A good match isn't called poor, and a stack with windows isn't called empty.
   claim if succeeds and result is :unmeasured(why) {
     (why.reason is :no_windows) == (reference.windows.used == 0 or current.windows.used == 0)
@@ -104,6 +110,11 @@ spec fn is_sensible(search: Search, band: Band) -> Bool {
 spec fn quality_at(reference: Stack, current: Stack, search: Search, change: F64) -> F64 {
   coda = lags_asked_for(search, reference.lag_step_seconds) else return F64.nan()
   coda.quality(reference.values, current.values, change)
+}
+
+spec fn slowest_look(stack: Stack, search: Search) -> F64 {
+  coda = lags_asked_for(search, stack.lag_step_seconds) else return F64.nan()
+  max(-0.05, coda.slowest_change(stack.values.size / 2))
 }
 
 // A coda would match almost anything if it were shorter than one cycle, or than one beat between

@@ -190,6 +190,133 @@ test "stacks that are too short for the whole look are still compared" {
     and found.change.is_near(0.0005, 1e-6)
 }
 
+test "no change of up to 5% is reported as another, whatever the band, coda and search" (
+  seed: u8,
+  delay: u8,
+  amount: i16,
+) {
+  (low_hz, max_change) = (each(0.5, 0.75, 0.9), each(0.002, 0.01, 0.03))
+  (start, change) = (20 + Int(delay) / 2, 0.05 * F64(amount) / 32768.0)
+  search = Search {
+    coda_start_seconds: F64(start),
+    coda_end_seconds: F64(start + 20),
+    max_change,
+    min_quality: 0.1,
+  }
+
+  (before, after) =
+    (rock(Int(seed), 0.0, start + 30, low_hz), rock(Int(seed), change, start + 30, low_hz))
+  match measure(before, after, search) {
+    :measured(found) => expect found.change.is_near(change, 1e-6)
+    :unmeasured(_) => expect change.abs() > 0.989 * max_change
+  }
+}
+
+// Returns `share` of the second stack, and the rest of the first.
+fn blend(a: Stack, b: Stack, share: F64) -> Stack {
+  values = List.filled_by(a.values.size, i => (1.0 - share) * a.values[i] + share * b.values[i])
+  Stack { ..a, values }
+}
+
+// Returns the best quality from `low` to `high`, in the coda of `late`. It tries 200 stretches, and
+// zooms in on every one that beats its neighbors. Keep it apart from the library's search.
+fn plain_best(before: Stack, after: Stack, low: F64, high: F64, zooms: Int = 7) -> F64 {
+  count = if zooms == 7 { 200 } else { 8 }
+  changes = List.filled_by(count + 1, i => low + (high - low) * F64(i) / F64(count))
+  qualities = changes.map(change => {
+    Coda { first: 960, last: 1280 }.quality(before.values, after.values, change)
+  })
+
+  var best = -1.0
+  for i, quality in qualities {
+    (left, right) = (max(i - 1, 0), min(i + 1, count))
+    best = max(best, quality)
+    if zooms > 0 and quality > 0.0 and quality >= max(qualities[left], qualities[right]) {
+      best = max(best, plain_best(before, after, changes[left], changes[right], zooms - 1))
+    }
+  }
+
+  best
+}
+
+// Returns the best qualities inside a search, and beyond it.
+fn plain_bests(before: Stack, after: Stack, limit: F64) -> (F64, F64) {
+  // The cubic needs one more value after the place that it reads.
+  slowest = max(-0.05, 1280.0 / (F64(after.values.size / 2) - 1.001) - 1.0)
+  beyond = max(plain_best(before, after, slowest, -limit), plain_best(before, after, limit, 0.05))
+  (plain_best(before, after, -limit, limit), beyond)
+}
+
+test "a good match is measured exactly when nothing beyond the limit matches as well" (
+  seed: u8,
+  amount: i16,
+  share: u8,
+  spare_seconds: u8,
+) {
+  (low_hz, reach) = (each(0.4, 0.75), 82 + Int(spare_seconds) % 4)
+  before = rock(Int(seed), 0.0, reach, low_hz)
+  (small, large) = (0.003, 0.06 * F64(amount) / 32768.0)
+  after = blend(
+    rock(Int(seed), small, reach, low_hz),
+    rock(Int(seed), large, reach, low_hz),
+    F64(share) / 255.0,
+  )
+
+  (inside, beyond) = plain_bests(before, after, late.max_change)
+  match measure(before, after, late) {
+    :measured(found) => expect inside > beyond - 1e-8 and found.quality.is_near(inside, 1e-8)
+    :unmeasured(why) => {
+      // A top in the last half step of the search gets the limit's own quality.
+      quality = why.quality else panic("the stacks have windows")
+      expect inside - 0.002 <= quality <= inside + 1e-8
+      expect why.reason == if quality < late.min_quality { :poor_match } else { :at_search_limit }
+      expect why.reason is :poor_match or beyond > quality - 1e-8
+    }
+  }
+}
+
+test "a stretch beyond the limit wins from the moment that it matches as well" {
+  // The large changes are just past the limit, in the open, and on both sides of where the look
+  // ends. Each is whole cycles from the small one, so that neither peak moves the other.
+  (small, large, max_change, reach) = each(
+    (0.006, -0.0101, 0.01, 90.0),
+    (-0.006, 0.0101, 0.01, 90.0),
+    (0.0, -0.032, 0.001, 90.0),
+    (-0.005, 0.027, 0.01, 90.0),
+    (-0.0343, -0.0499, 0.04, 90.0),
+    (0.0332, 0.0499, 0.049, 90.0),
+    (0.0, 0.049, 0.01, 82.0),
+    (-0.0349, -0.0505, 0.04, 90.0),
+    (0.0338, 0.0505, 0.049, 90.0),
+    (-0.0075, -0.0235, 0.01, 82.0),
+    (-0.0083, -0.0243, 0.01, 82.0),
+  )
+  (before, small_change, large_change) =
+    (chord(0.0, reach), chord(small, reach), chord(large, reach))
+  search = Search { ..late, max_change, min_quality: 0.1 }
+
+  var measured_share = 0.0, doubted_share = 1.0
+  for _ in 0..30 {
+    share = (measured_share + doubted_share) / 2.0
+    if measure(before, blend(small_change, large_change, share), search) is :measured(_) {
+      measured_share = share
+    } else {
+      doubted_share = share
+    }
+  }
+
+  (inside, beyond) =
+    plain_bests(before, blend(small_change, large_change, measured_share), max_change)
+  expect inside.is_near(beyond, 1e-8)
+}
+
+test "nothing past 5% is looked at, so a larger change can still match a cycle off" {
+  max_change = each(0.049, 0.05 - 1e-17, 0.05, 0.055)
+  (change, alias) = each((0.06, 0.043), (-0.06, -0.045))
+  expect measure(chord(0.0), chord(change), Search { ..late, max_change }) is :measured(found)
+    and found.change.is_near(alias, 0.001)
+}
+
 test "other rock is a poor match" { expect doubt(rock(each(2..6), 0.0)) == :poor_match }
 
 test "a sensor that's wired backward, or silent, is a poor match" {

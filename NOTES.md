@@ -9,10 +9,6 @@
   faded. So under a swell that's too loud for the raw check, a 10 s earthquake of 50 times the
   background passes in the first 10 s of a half-hour window, though not 10 s later. The average gets it
   just as faded. The alternative is a second check, on windows that straddle the joins.
-- **Should a match that could be a whole cycle off be unmeasured?** Here the best stretch inside the
-  search is reported. With a band of 0.75 to 1 Hz, a coda from 60 to 80 s and a search of ±1%, a change
-  of about 1.8% can read as nearly none, with a quality of 0.72. The alternative is to look past the
-  limits too, which needs longer stacks, or to refuse such a coda.
 - **Is a sensor dead if it still flickers?** Here only a window of equal samples is flat. If a sensor
   flickers by a count for over half of the day, that's its background, and its good windows are
   rejected as earthquakes, unless the caller marks the dead time as a gap.
@@ -28,6 +24,8 @@
 4. A poor match is reported as unmeasured, and never as a speed change.
 5. A best stretch at the search limit is reported as unmeasured, and never as a speed change.
 6. A speed change has the right sign and size: rock that got 0.1% faster reads +0.001.
+7. A change is never reported when a stretch beyond the search limit, within 5% and the stacks' reach,
+   matches as well or better.
 
 ## Other rules
 - Windows start at the day's first sample and don't overlap. A part-window at the end isn't offered.
@@ -56,4 +54,6 @@
 - A stretch counts as at the search limit if it only ties with one, or is within about half a search
   step of it. That's the last 1% of `max_change`, or less if the coda is long enough to need over 50
   steps each way. So a search of ±1% reports changes up to ±0.99%.
-- A match that's both poor and at the limit is called poor.
+- The look beyond the search limit reads a stack up to about one lag step from its end. The search
+  itself is refused unless it leaves three.
+- A match that's both poor and at the limit is called poor, even if a stretch beyond the limit is good.

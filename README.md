@@ -39,15 +39,33 @@ out/rumble.h describes every type and field.
 - If shaking may last for over half of a station's usable day, give the station a `ceiling`.
   Without one, that shaking passes as the background. Time is counted in blocks of up to 4 s.
 - Compare a coda of many cycles. A short one can match by chance, or a whole cycle off.
-- In a narrow band, a change beyond the search limit can match a whole cycle off, and come back as a
-  small, measured one. A wider band, an earlier start to the coda or a higher `min_quality` makes that
-  less likely.
 - Free each Day with `rumble_drop_Day`, and each returned stack with `rumble_drop_Stack`.
 - Several threads may correlate one Day at once, but not while a station is being added. Leave each
   call about 1.1 MB of stack.
 
 A day of 30 stations at 100 Hz, with all 435 pairs measured from 0.5 to 2 Hz, takes about 2.5 s on
 four cores. Each station then holds about 3 MB.
+
+## Changes beyond the search limit
+A large change can match a whole cycle off, and look like a small one. So before `rumble_measure`
+reports a change, it looks beyond the search limit, out to 5% on each side. If a stretch there matches
+as well or better, the result is `at_search_limit`, with the best quality inside the search. A search of
+5% or more has no such look.
+
+For the whole look, the stacks have to reach `coda_end_seconds / 0.95`, and two lag steps more. For a
+coda that ends at 80 s, a `max_lag_seconds` of 85 is enough at 1 Hz. Shorter stacks aren't refused. They
+get the whole look for faster rock, and for slower rock as much as their lags allow.
+
+These can still match a cycle off, and come back as measured:
+- A change of over 5%, or over the search limit if that's larger.
+- A slowing that the stacks are too short for. With a coda to 80 s and stacks to 81.5 s, that's one of
+  over about 1.8%.
+- A day so noisy that the wrong cycle matches better than the right one.
+
+A wider band, an earlier start to the coda or a higher `min_quality` makes each less likely.
+
+The look is about three quarters of the time that measuring takes. It's more if the coda is very long and
+the search is far narrower than 1%.
 
 ## What's proved
 These hold for every call that returns.
@@ -64,9 +82,11 @@ These hold for every call that returns.
   number. A pair's window counts as a gap if either station has one, or else as an earthquake, or else
   as flat. Combining days adds up each count.
 - **Unmeasured results.** A change is reported only if its quality reaches the minimum, it's inside
-  the search limits, and it matches better than both limits do. Each of those qualities is worked out
-  for the coda that the caller asked for. The arithmetic of a quality, that it reads no other lags,
-  and that no other stretch matches better, are only tested.
+  the search limits, and it matches better than both limits do. If the search is under 5%, it also
+  matches better than both far ends of the look beyond them. Each of those qualities is worked out for
+  the coda that the caller asked for. The arithmetic of a quality, that it reads no other lags, where
+  short stacks end the look, and that no other stretch matches better, inside the limits or beyond
+  them, are only tested.
 - **Refusals.** A station is accepted exactly when its length, gaps and ceiling are right. Valid stacks
   that are alike are combined, unless their counts overflow, and are measured by any sensible search
   whose coda they reach. Telling whether stacks are valid, alike and long enough is only tested.
@@ -84,6 +104,8 @@ These hold for every call that returns.
     back as `at_search_limit`.
   - On the made-up volcano's noisy days, the reported percentage is within 0.02 of the truth. It hasn't
     been run on field data.
+- That a good match is measured exactly when no stretch beyond the limit matches as well. That's tried
+  against a plain search, to 1e-8 in quality.
 - That good settings are accepted, and bad ones are refused, and which `rumble_Problem` a refusal gets.
 - The C side, with threads, and at the size above.
 

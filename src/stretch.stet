@@ -11,7 +11,8 @@ pub data Search {
   coda_start_seconds: F64,
   coda_end_seconds: F64,
   // The search limit, as a fraction. With 0.01, changes from -1% to +1% are tried. A change in the
-  // last hundredth of that, beyond about 0.99%, may count as at the limit.
+  // last hundredth of that, beyond about 0.99%, may count as at the limit. So does any match, if a
+  // stretch beyond the limit is as good. Those are tried out to 5%, or as far as the stacks reach.
   max_change: F64,
   // A match whose quality is below this is poor.
   min_quality: F64,
@@ -31,7 +32,7 @@ pub type Doubt = no_windows | poor_match | at_search_limit
 
 pub data Unmeasured {
   reason: Doubt,
-  // The best quality that was found. There's none for `no_windows`.
+  // The best quality that was found inside the search. There's none for `no_windows`.
   quality: F64?,
 }
 
@@ -89,7 +90,7 @@ export fn measure(reference: Stack, current: Stack, search: Search) -> Measureme
   }
 
   if coda.reach(search.max_change) > F64(current.values.size / 2) { fail :coda_out_of_reach }
-  judge(best_match(coda, reference.values, current.values, search.max_change), search)
+  judge(coda, reference.values, current.values, search)
 }
 
 // The lags from the first at or after the caller's start, to the last at or before the end.
@@ -130,10 +131,12 @@ fn coda_of(search: Search, stack: Stack) -> Coda? {
   }
 }
 
-fn judge(best: Match, search: Search) -> Measurement {
+fn judge(coda: Coda, reference: [F64], current: [F64], search: Search) -> Measurement {
+  best = best_match(coda, reference, current, search.max_change)
   if not best.quality >= search.min_quality {
     :unmeasured(Unmeasured { reason: :poor_match, quality: best.quality })
-  } else if not best.change.abs() < search.max_change {
+  } else if not best.change.abs() < search.max_change
+      or is_matched_beyond(coda, reference, current, search.max_change, best.quality) {
     :unmeasured(Unmeasured { reason: :at_search_limit, quality: best.quality })
   } else {
     :measured(best)
@@ -144,8 +147,12 @@ fn judge(best: Match, search: Search) -> Measurement {
 fn best_match(coda: Coda, reference: [F64], current: [F64], max_change: F64) -> Match {
   slowest = match_at(coda, reference, current, -max_change)
   fastest = match_at(coda, reference, current, max_change)
-  inside = match_at(coda, reference, current, best_change(coda, reference, current, max_change))
-  if inside.quality > slowest.quality and inside.quality > fastest.quality { return inside }
+  peak = best_peak(coda, reference, current, -max_change, max_change)
+  inside = match_at(coda, reference, current, peak.change)
+  if not peak.is_at_end and inside.quality > slowest.quality and inside.quality > fastest.quality {
+    return inside
+  }
+
   if slowest.quality > fastest.quality { slowest } else { fastest }
 }
 
@@ -153,30 +160,61 @@ fn match_at(coda: Coda, reference: [F64], current: [F64], change: F64) -> Match 
   Match { change, quality: coda.quality(reference, current, change) }
 }
 
-// The fewest stretches that are tried on each side of zero.
+// How far to look on each side for a stretch that the search limit would hide.
+const farthest_look = 0.05
+
+// Whether a stretch beyond the search limit has this quality or better. A large change can match a
+// whole cycle off, and would then pass for a small one.
+fn is_matched_beyond(
+  coda: Coda,
+  reference: [F64],
+  current: [F64],
+  max_change: F64,
+  quality: F64,
+) -> Bool {
+  if max_change >= farthest_look { return false }
+
+  // Faster rock is read at shorter lags, so only the slow side can run out of them.
+  slowest = max(-farthest_look, coda.slowest_change(current.size / 2))
+  [
+    slowest,
+    best_peak(coda, reference, current, slowest, -max_change).change,
+    best_peak(coda, reference, current, max_change, farthest_look).change,
+    farthest_look,
+  ].any(change => not quality > coda.quality(reference, current, change))
+}
+
+// The top of a peak in quality. It's at an end of its range if that's the nearest step.
+data Peak { change: F64, is_at_end: Bool }
+
+// The fewest stretches that are tried on each side of a range's middle.
 const min_steps = 50
 
-// Quality rises and falls with each cycle that's skipped, so climbing from zero could stop at the
-// wrong peak. This tries the whole range, in steps that move no lag by more than one lag step.
-fn best_change(coda: Coda, reference: [F64], current: [F64], max_change: F64) -> F64 {
-  farthest_move = F64(coda.last) * max_change / (1.0 - max_change).powi(2)
+// Quality rises and falls with each cycle that's skipped, so climbing from the middle could stop at
+// the wrong peak. This tries the whole range, in steps that move no lag by more than one lag step.
+fn best_peak(coda: Coda, reference: [F64], current: [F64], low: F64, high: F64) -> Peak {
+  (middle, radius) = ((low + high) / 2.0, (high - low) / 2.0)
+  farthest_move = F64(coda.last) * radius / (1.0 + low).powi(2)
   steps = max(min_steps, farthest_move.ceil().to_int() else panic("the coda is within the stack"))
-  changes = List.filled_by(2 * steps + 1, i => max_change * (F64(i - steps) / F64(steps)))
+  changes = List.filled_by(2 * steps + 1, i => middle + radius * (F64(i - steps) / F64(steps)))
   qualities = changes.map(change => coda.quality(reference, current, change))
 
   // A step can miss a peak's top by 2% in quality, and in a narrow band the next peak is nearly as
   // high. So the peaks are compared by their tops.
   peaks = peaks_of(qualities)
-  tops = peaks.map(peak => max_change * (top_of(qualities, peak) / F64(steps) - 1.0))
+  tops = peaks.map(peak => middle + radius * (top_of(qualities, peak) / F64(steps) - 1.0))
   best = tops.find_max_by(top => coda.quality(reference, current, top))
     else panic("the highest quality is a peak")
-  if peaks[best] == 0 or peaks[best] == 2 * steps { return changes[peaks[best]] }
 
-  // A lopsided peak isn't quite a parabola, so its top is found again from closer points.
-  fine_step = max_change / F64(8 * steps)
-  nearby =
-    [-fine_step, 0.0, fine_step].map(move => coda.quality(reference, current, tops[best] + move))
-  tops[best] + (top_of(nearby, 1) - 1.0) * fine_step
+  // A lopsided peak isn't quite a parabola, so its top is found again from closer points. They stay
+  // in the range, since the stacks may end with it.
+  fine_step = radius / F64(8 * steps)
+  rough = tops[best].clamp(low + fine_step, high - fine_step)
+  nearby = [-fine_step, 0.0, fine_step].map(move => coda.quality(reference, current, rough + move))
+  Peak {
+    change: rough + (top_of(nearby, 1) - 1.0) * fine_step,
+    is_at_end: peaks[best] == 0 or peaks[best] == 2 * steps,
+  }
 }
 
 // Returns the positions where the values stop rising, which may be at either end.

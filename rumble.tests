@@ -133,6 +133,18 @@ test "a refused station gets no number" {
   expect day.correlate(-1, 0) fails :unknown_station
 }
 
+test "a station with a bad floor gets no number" {
+  var day = Day.new(small, day_size)
+  samples = noise(1, day_size)
+  expect day.add_station(Recording { samples }) == 0
+  for floor in [0.0, -1.0, F64.nan(), F64.infinity()] {
+    expect day.add_station(Recording { samples, floor }) fails :bad_floor
+  }
+
+  expect day.add_station(Recording { samples, ceiling: 5.0, floor: 5.0 }) fails :bad_floor
+  expect day.add_station(Recording { samples, floor: 0.5 }) == 1
+}
+
 test "the smallest days work, whatever their samples" (samples: [F32; 12], size: u8) {
   settings = Settings {
     ..small,

@@ -1,4 +1,5 @@
-// Why a call was refused. A refused call changes nothing.
+// Why a call was refused. A refused call changes nothing. C sees these as numbers, so a new one
+// goes last.
 pub table Problem    | words: Str {
   bad_day_size       | "a day must have from 1 to 2^40 samples"
   bad_sample_rate    | "sample_rate must be finite and above 0"
@@ -19,6 +20,7 @@ pub table Problem    | words: Str {
   bad_min_quality    | "min_quality must be above 0, and at most 1"
   bad_coda           | "the coda must start at 0 or later, and last at least 1 / min(low_hz, band width)"
   coda_out_of_reach  | "the stretched coda passes the end of the stack, so raise max_lag_seconds"
+  bad_floor          | "a floor must be finite, above 0, and below the station's ceiling if it has one"
 }
 
 // Returns the problem in words. There's nothing to free, and no zero byte at the end.

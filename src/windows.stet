@@ -19,6 +19,8 @@ pub data Recording {
   // A swing above this, in the samples' units, is a large earthquake whatever the rest of the day
   // is like. Without one, shaking that lasts for over half of the day passes as background.
   ceiling: F64? = none,
+  // The most that a dead sensor swings, in the samples' units.
+  floor: F64? = none,
 }
 
 // A flat window has the same value throughout, as from a dead sensor.
@@ -44,6 +46,13 @@ pub spec fn is_broken(recording: Recording, start: Int, end: Int) -> Bool {
 spec fn is_missing(recording: Recording, at: Int) -> Bool {
   recording.gaps.any(gap => gap.first <= at < gap.first + gap.count)
     or not (recording.samples.get(at) is some(sample) and sample.is_finite())
+}
+
+spec fn is_floor_sensible(recording: Recording) -> Bool {
+  floor = recording.floor else return true
+  floor.is_finite()
+    and floor > 0.0
+    and not (recording.ceiling is some(ceiling) and floor >= ceiling)
 }
 
 spec fn is_flat(samples: [F32]) -> Bool {
@@ -88,7 +97,8 @@ pub fn screen(analyzer: Analyzer, recording: Recording) -> List<Window> fails Pr
       and recording.gaps.all(
         gap => 0 <= gap.first <= gap.first + gap.count <= recording.samples.size
       )
-      and (recording.ceiling else 1.0) > 0.0)
+      and (recording.ceiling else 1.0) > 0.0
+      and is_floor_sensible(recording))
   claim if succeeds { result.size == recording.samples.size / size }
 
   // A window is rejected for a gap exactly when it has one.
@@ -153,6 +163,9 @@ pub fn screen(analyzer: Analyzer, recording: Recording) -> List<Window> fails Pr
   // A gap outside the day is probably in the wrong units, so the real one would be averaged.
   if not recording.gaps.all(gap => is_within(gap, day_size)) { fail :bad_gap }
   if recording.ceiling is some(ceiling) and not ceiling > 0.0 { fail :bad_ceiling }
+  if recording.floor is some(floor) and not 0.0 < floor < (recording.ceiling else F64.infinity()) {
+    fail :bad_floor
+  }
 
   // A window has to pass against two backgrounds. Shaking that's over the ceiling can raise the
   // whole day's, and leaving it out can leave little but a tremor that's under the ceiling.

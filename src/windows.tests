@@ -213,6 +213,24 @@ test "a ceiling that nothing could be under is refused" {
   expect verdicts(Recording { samples: noise(1, day_size), ceiling }) fails :bad_ceiling
 }
 
+test "a floor has to be finite, above zero and under the ceiling" {
+  samples = noise(1, day_size)
+  (floor, ceiling) = (each(0.0, -1.0, F64.nan(), F64.infinity()), each(F64.infinity(), 50.0))
+  expect verdicts(Recording { samples, floor }) fails :bad_floor
+  expect verdicts(Recording { samples, ceiling, floor }) fails :bad_floor
+  expect verdicts(Recording { samples, ceiling: 5.0, floor: each(5.0, 6.0) }) fails :bad_floor
+  expect verdicts(Recording { samples, ceiling, floor: each(1e-300, 49.99) }) succeeds
+}
+
+test "a bad ceiling isn't blamed on the floor" {
+  samples = noise(1, day_size)
+  expect verdicts(Recording {
+    samples,
+    ceiling: each(0.0, F64.nan()),
+    floor: 1.0,
+  }) fails :bad_ceiling
+}
+
 const root_two = F64(2.0).sqrt()
 
 // These are in the third window, where the tone of `steady_day` is at zero and at its lowest.

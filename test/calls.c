@@ -10,6 +10,10 @@
 
 #define EXPECT(fact) ((fact) ? (void)0 : (printf("line %d failed: %s\n", __LINE__, #fact), exit(1)))
 
+// A caller may have logged or stored these.
+_Static_assert(rumble_Problem_bad_ceiling == 9 && rumble_Problem_coda_out_of_reach == 18 &&
+               rumble_Problem_bad_floor == 19, "the problems keep their numbers");
+
 enum { RATE = 100, SAMPLES = 86400 * RATE, STATIONS = 30, THREADS = 4 };
 
 static const rumble_Settings settings = {
@@ -170,6 +174,11 @@ static void test_mistakes_are_refused_without_a_crash(void) {
   rumble_Day day = new_day();
   rumble_IntOrProblem empty = rumble_Day_add_station(&day, &(rumble_Recording){0});
   EXPECT(empty.kind == rumble_IntOrProblem_failed && empty.failed == rumble_Problem_wrong_sample_count);
+
+  rumble_Recording zero_floor = {.samples = {samples, SAMPLES}, .floor = {.is_some = true, .value = 0}};
+  rumble_IntOrProblem refused = rumble_Day_add_station(&day, &zero_floor);
+  EXPECT(refused.kind == rumble_IntOrProblem_failed && refused.failed == rumble_Problem_bad_floor);
+  EXPECT(memcmp(rumble_Problem_message(refused.failed).data, "a floor must", 12) == 0);
 
   rumble_StackOrProblem none = rumble_combine((rumble_StackSlice){NULL, 0});
   EXPECT(none.kind == rumble_StackOrProblem_failed && none.failed == rumble_Problem_no_stacks);

@@ -1,3 +1,5 @@
+import random
+
 import ./src/plain
 import ./src/settings { Band }
 import ./src/synthetic { add_tone, noise, small, window_size }
@@ -6,8 +8,8 @@ import ./src/windows { Gap }
 
 const day_size = 7 * window_size
 
-fn correlate_two(first: Recording, second: Recording) -> Stack {
-  var day = Day.new(small, first.samples.size)
+fn correlate_two(first: Recording, second: Recording, settings: Settings = small) -> Stack {
+  var day = Day.new(settings, first.samples.size)
   expect day.add_station(first) == 0 and day.add_station(second) == 1
   day.correlate(0, 1)
 }
@@ -114,6 +116,53 @@ fn expect_only_quiet_windows(at_first: [Mishap; 3], at_second: [Mishap; 3]) {
 test "a spoiled day gives exactly the average of a day with those windows cut out" {
   (one, other) = (each(Mishap.all), each(Mishap.all))
   expect_only_quiet_windows([one, :nothing, one], [other, other, :nothing])
+}
+
+const ten_hz = Settings { ..small, sample_rate: 10.0, window_seconds: 1800.0 }
+const half_hour = 18_000
+const dead_size = 28 * half_hour
+
+// Returns a day of noise at 10 Hz, whose RMS is 1,000.
+fn live_day(seed: Int) -> List<F32> { noise(seed, 48 * half_hour).map(x => 1000.0 * x) }
+
+// Returns a day on which the sensor flickers by a count for its first 14 hours.
+fn flickering_day() -> List<F32> {
+  var samples = live_day(2), rng = random.new(3)
+  for i in 0..dead_size { samples[i] = F32(rng.below(2)) }
+  samples
+}
+
+fn against_live_day(second: Recording) -> Stack {
+  correlate_two(Recording { samples: live_day(1) }, second, ten_hz)
+}
+
+test "with a floor, a sensor that flickers for 14 hours loses just those hours" {
+  samples = flickering_day()
+  stack = against_live_day(Recording { samples, floor: 2.0 })
+  expect stack.windows == Tally { offered: 48, used: 20, rejected: Rejected { flat: 28 } }
+
+  marked = against_live_day(Recording { samples, gaps: [Gap { first: 0, count: dead_size }] })
+  expect stack.values == marked.values
+}
+
+test "without a floor, the flicker is the background" {
+  expect against_live_day(Recording { samples: flickering_day() }).windows
+    == Tally { offered: 48, used: 28, rejected: Rejected { earthquake: 20 } }
+}
+
+test "a dead sensor that drifts is under its floor" {
+  var samples = live_day(2)
+  for i in 0..dead_size { samples[i] = 0.25 * F32(i) }
+  expect against_live_day(Recording { samples, floor: 2.0 }).windows
+    == Tally { offered: 48, used: 20, rejected: Rejected { flat: 28 } }
+}
+
+test "a floor hides neither a gap nor an earthquake" {
+  var samples = flickering_day()
+  samples[40 * half_hour + half_hour / 2] += 50_000.0
+  gaps = [Gap { first: 100, count: 1 }]
+  expect against_live_day(Recording { samples, gaps, floor: 2.0 }).windows
+    == Tally { offered: 48, used: 19, rejected: Rejected { gap: 1, earthquake: 1, flat: 27 } }
 }
 
 test "a pair with no quiet window in common has no average" {

@@ -55,7 +55,12 @@ spec fn is_floor_sensible(recording: Recording) -> Bool {
     and not (recording.ceiling is some(ceiling) and floor >= ceiling)
 }
 
-spec fn is_flat(samples: [F32]) -> Bool {
+spec fn is_flat(samples: [F32], floor: F64?) -> Bool {
+  are_equal(samples)
+    or (floor is some(highest) and stays_under(spectra.detrended(samples), highest))
+}
+
+spec fn are_equal(samples: [F32]) -> Bool {
   every a in samples {
     every b in samples { a == b }
   }
@@ -108,11 +113,13 @@ pub fn screen(analyzer: Analyzer, recording: Recording) -> List<Window> fails Pr
     }
   }
 
-  // Any other is rejected as flat exactly when its samples are all equal.
+  // Any other is rejected as flat exactly when its samples are all equal, or it has no swing above
+  // the station's floor.
   claim if succeeds {
     every i, window in result {
       if window is not :rejected(:gap) {
-        (window is :rejected(:flat)) == is_flat(recording.samples[i * size..i * size + size])
+        (window is :rejected(:flat))
+          == is_flat(recording.samples[i * size..i * size + size], recording.floor)
       }
     }
   }

@@ -213,6 +213,56 @@ test "a ceiling that nothing could be under is refused" {
   expect verdicts(Recording { samples: noise(1, day_size), ceiling }) fails :bad_ceiling
 }
 
+type Death = flickers | drifts | hums | sticks
+
+// Replaces a window with one that swings by at most 0.01 about a straight line.
+fn kill(edit window: [F32], death: Death) {
+  for i in 0..window.size {
+    window[i] = F32(match death {
+      :flickers => 7.0 + 0.01 * F64(i * i % 7 % 2)
+      :drifts => 0.25 * F64(i) - 500.0
+      :hums => 0.009 * F64(i).sin()
+      :sticks => 3.0
+    })
+  }
+}
+
+test "under a floor, dead windows are flat, and the rest are judged as if those were gaps" (
+  weather: [Weather; 5],
+  deaths: [Death?; 5],
+  is_under_hum: Bool,
+) {
+  var samples = day_with(weather), gaps = List<Gap>()
+  if is_under_hum { add_hum(edit samples, 5.0) }
+  for index, death in deaths {
+    if death is some(kind) {
+      kill(edit samples[index * window_size..][..window_size], kind)
+      gaps.push(Gap { first: index * window_size, count: window_size })
+    }
+  }
+
+  ceiling: F64? = each(none, 300.0)
+  expect verdicts(Recording { samples, ceiling, floor: 0.02 })
+    == verdicts(Recording { samples, gaps, ceiling }).replace("g", "f")
+}
+
+// Returns a square wave in the band, which swings by exactly 1 about an offset and a drift.
+fn square_day() -> List<F32> {
+  List.filled_by(day_size, i => F32(1000 + 3 * i + if i % 8 is 2..=5 { 1 } else { -1 }))
+}
+
+test "a swing that only reaches the floor is flat" {
+  expect verdicts(Recording { samples: square_day(), floor: 1.0 }) == "fffff"
+  expect verdicts(Recording { samples: square_day(), floor: 1.0 - 1e-12 }) == "qqqqq"
+}
+
+test "one swing above the floor is enough, even where the window is faded" {
+  var samples = square_day()
+  (swing, expected) = each((4.0, "fqfff"), (-4.0, "fqfff"), (40.0, "fefff"))
+  samples[each(512, 800, 1023)] += F32(swing)
+  expect verdicts(Recording { samples, floor: 2.0 }) == expected
+}
+
 test "a floor has to be finite, above zero and under the ceiling" {
   samples = noise(1, day_size)
   (floor, ceiling) = (each(0.0, -1.0, F64.nan(), F64.infinity()), each(F64.infinity(), 50.0))

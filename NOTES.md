@@ -9,9 +9,6 @@
   faded. So under a swell that's too loud for the raw check, a 10 s earthquake of 50 times the
   background passes in the first 10 s of a half-hour window, though not 10 s later. The average gets it
   just as faded. The alternative is a second check, on windows that straddle the joins.
-- **Is a sensor dead if it still flickers?** Here only a window of equal samples is flat. If a sensor
-  flickers by a count for over half of the day, that's its background, and its good windows are
-  rejected as earthquakes, unless the caller marks the dead time as a gap.
 - **How poor is a "poor match"?** The caller chooses the lowest correlation coefficient to accept.
 - **Where does the reference come from?** The library averages the days that the caller picks, and
   the caller stores the result.
@@ -26,6 +23,7 @@
 6. A speed change has the right sign and size: rock that got 0.1% faster reads +0.001.
 7. A change is never reported when a stretch beyond the search limit, within 5% and the stacks' reach,
    matches as well or better.
+8. A window that stays at or under its station's floor never enters an average or a background.
 
 ## Other rules
 - Windows start at the day's first sample and don't overlap. A part-window at the end isn't offered.
@@ -33,7 +31,8 @@
 - Whitening keeps only each frequency's phase, and fades over 10% of the band at each end.
 - Both fades are half a cosine. Before it's whitened, a window is padded with zeros by the longest lag,
   and then to a power of two.
-- A window whose samples are all equal is rejected as flat.
+- A window whose samples are all equal is rejected as flat, with a floor or without.
+- A station whose ceiling and floor are both bad is refused for its ceiling.
 - A pair's rejected window counts as a gap if either station has one, or else as an earthquake, or
   else as flat.
 - A station's background is the median RMS of all the blocks in its windows that have no gap and aren't

@@ -1,9 +1,9 @@
 # rumble
 A library for C that measures tiny changes in seismic wave speed (dv/v) from background noise.
 
-It cuts each station's day into windows, rejects those with a gap or a large earthquake, and whitens
-the rest. For each pair of stations, it averages the correlations of the windows that are quiet at
-both, which gives a *stack*. Then it finds the stretch of that stack that best matches a reference.
+It cuts each station's day into windows, rejects those with a gap, a large earthquake or a dead sensor,
+and whitens the rest. For each pair of stations, it averages the correlations of the windows that are quiet
+at both, which gives a *stack*. Then it finds the stretch of that stack that best matches a reference.
 Fetching data, saving references and raising warnings are the caller's jobs.
 
 ## Build it and try it
@@ -27,7 +27,7 @@ out/rumble.h describes every type and field.
 | Call | What it does |
 |-|-|
 | `rumble_Day_new` | Begins a day, with a sample rate, a window length, a band, a longest lag and an earthquake ratio. |
-| `rumble_Day_add_station` | Takes one station's `float` samples and its gaps. The buffer can then be used again. |
+| `rumble_Day_add_station` | Takes one station's `float` samples, its gaps, and any `ceiling` or `floor`. The buffer can then be used again. |
 | `rumble_Day_correlate` | Returns a pair's stack, with its counts of windows. A stack is plain data that you can save. |
 | `rumble_combine` | Averages a pair's stacks from several days, as for a reference. |
 | `rumble_measure` | Returns a speed change and its quality, or why it's unmeasured. +0.001 means 0.1% faster. |
@@ -38,6 +38,14 @@ out/rumble.h describes every type and field.
 - A stack doesn't know its stations, so keep each reference with its pair, in the same order.
 - If shaking may last for over half of a station's usable day, give the station a `ceiling`.
   Without one, that shaking passes as the background. Time is counted in blocks of up to 4 s.
+- If a sensor may die without being marked as a gap, give its station a `floor`. A window with no swing
+  above that, once its offset and drift are taken out, is rejected as flat. Without one, only equal
+  samples are flat, so a sensor that flickers or drifts has its dead windows averaged. If it's dead for
+  over half of the day, its good windows are also rejected as earthquakes.
+- A floor is in the samples' units, and has to be finite, above 0 and below any ceiling. Put it above all
+  of a dead sensor's flicker, since one swing over it makes a window count as alive. Keep it well under
+  the quietest real noise, or calm windows are lost, and shaking is left as the background.
+- Start a `rumble_Recording` from an initializer or from zeros, so that what you leave out is unset.
 - Compare a coda of many cycles. A short one can match by chance, or a whole cycle off.
 - Free each Day with `rumble_drop_Day`, and each returned stack with `rumble_drop_Stack`.
 - Several threads may correlate one Day at once, but not while a station is being added. Leave each
@@ -70,7 +78,9 @@ the search is far narrower than 1%.
 ## What's proved
 These hold for every call that returns.
 - **Gaps.** A window is rejected for a gap exactly when one of its samples is marked, NaN or infinite.
-  Any other is rejected as flat exactly when its samples are all equal.
+- **Dead sensors.** Any other is rejected as flat exactly when its samples are all equal, or no swing is
+  above the station's floor. A flat window is no part of either background. Taking out the offset and
+  the drift is only tested.
 - **Earthquakes.** Each remaining window is quiet exactly when no swing is above the station's ceiling,
   or above `quake_ratio` times its background, either raw or in the band. The background is the median
   level in those windows, or in just the ones under the ceiling if that's lower. Working out the swings
@@ -87,9 +97,9 @@ These hold for every call that returns.
   the coda that the caller asked for. The arithmetic of a quality, that it reads no other lags, where
   short stacks end the look, and that no other stretch matches better, inside the limits or beyond
   them, are only tested.
-- **Refusals.** A station is accepted exactly when its length, gaps and ceiling are right. Valid stacks
-  that are alike are combined, unless their counts overflow, and are measured by any sensible search
-  whose coda they reach. Telling whether stacks are valid, alike and long enough is only tested.
+- **Refusals.** A station is accepted exactly when its length, gaps, ceiling and floor are right. Valid
+  stacks that are alike are combined, unless their counts overflow, and are measured by any sensible
+  search whose coda they reach. Telling whether stacks are valid, alike and long enough is only tested.
 
 ## What's only tested
 - The transforms, against their definitions. Whole stacks, against a plain version in src/plain.tests,

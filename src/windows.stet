@@ -19,11 +19,12 @@ pub data Recording {
   // A swing above this, in the samples' units, is a large earthquake whatever the rest of the day
   // is like. Without one, shaking that lasts for over half of the day passes as background.
   ceiling: F64? = none,
-  // The most that a dead sensor swings, in the samples' units.
+  // A window with no swing above this, in the samples' units and once its offset and drift are
+  // taken out, is flat. Without one, a dead sensor that flickers or drifts passes as alive.
   floor: F64? = none,
 }
 
-// A flat window has the same value throughout, as from a dead sensor.
+// A flat window is a dead sensor's. It has the same value throughout, or no swing above the floor.
 pub type Reason = gap | earthquake | flat
 
 // A rejected window keeps no spectrum, so there's nothing of it that could be averaged.
@@ -212,6 +213,8 @@ fn examine(analyzer: Analyzer, recording: Recording, index: Int) -> Finding {
   seconds = analyzer.layout.settings.window_seconds
   motion = spectra.detrended(samples)
   raw = Loudness.of(motion, seconds)
+  if recording.floor is some(floor) and raw.peak <= floor { return :rejected(:flat) }
+
   spectrum = analyzer.spectrum(motion)
   in_band = Loudness.of_envelope(analyzer.envelope_in_band(spectrum), seconds)
   :candidate(Candidate { raw, in_band, spectrum: analyzer.whitened(spectrum) })

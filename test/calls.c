@@ -167,6 +167,19 @@ static void test_a_ceiling_finds_shaking_that_lasts_most_of_the_day(void) {
   rumble_drop_Day(&day);
 }
 
+static void test_a_floor_finds_a_sensor_that_flickers_for_most_of_the_day(void) {
+  volcano_record(0, 0, 0, RATE, samples, SAMPLES);
+  for (int i = 0; i < 14 * 3600 * RATE; i++) samples[i] = (float)(rand() % 2);
+
+  rumble_Day day = new_day();
+  rumble_Recording recording = {.samples = {samples, SAMPLES}, .floor = {.is_some = true, .value = 2}};
+  EXPECT(rumble_Day_add_station(&day, &recording).kind == rumble_IntOrProblem_ok);
+  rumble_Stack stack = correlate(&day, 0, 0);
+  EXPECT(stack.windows.offered == 48 && stack.windows.used == 20 && stack.windows.rejected.flat == 28);
+  rumble_drop_Stack(&stack);
+  rumble_drop_Day(&day);
+}
+
 static void test_mistakes_are_refused_without_a_crash(void) {
   rumble_DayOrProblem unset = rumble_Day_new(&(rumble_Settings){0}, SAMPLES);
   EXPECT(unset.kind == rumble_DayOrProblem_failed && unset.failed == rumble_Problem_bad_sample_rate);
@@ -193,6 +206,7 @@ static void test_mistakes_are_refused_without_a_crash(void) {
 int main(void) {
   test_mistakes_are_refused_without_a_crash();
   test_a_ceiling_finds_shaking_that_lasts_most_of_the_day();
+  test_a_floor_finds_a_sensor_that_flickers_for_most_of_the_day();
 
   rumble_Day before = record_day(0, 0, STATIONS), after = record_day(1, -0.00123, STATIONS);
   test_every_pair_is_measured(&before, &after, -0.00123);

@@ -1,18 +1,7 @@
 # Notes
 
 ## Open questions
-- **How large is a "large earthquake"?** SPEC.md gives no size. Here it's shaking that peaks above a
-  chosen multiple of the station's background that day, either in the raw signal or in the measured
-  band. Shaking that lasts over half of the day becomes that background, so a caller can also give
-  each station a fixed ceiling.
-- **Should an earthquake count if a window's fade hides it?** The check in the band sees the window
-  faded. So under a swell that's too loud for the raw check, a 10 s earthquake of 50 times the
-  background passes in the first 10 s of a half-hour window, though not 10 s later. The average gets it
-  just as faded. The alternative is a second check, on windows that straddle the joins.
-- **How poor is a "poor match"?** The caller chooses the lowest correlation coefficient to accept.
-- **Where does the reference come from?** The library averages the days that the caller picks, and
-  the caller stores the result.
-- **Where are results "written"?** Into the values that the calls return. The library opens no file.
+None.
 
 ## Rules that must always hold
 1. A window with a gap at either station never enters an average.
@@ -35,6 +24,8 @@
 - A station whose ceiling and floor are both bad is refused for its ceiling.
 - A pair's rejected window counts as a gap if either station has one, or else as an earthquake, or
   else as flat.
+- A large earthquake is shaking that peaks above `quake_ratio` times the station's background that day,
+  either in the raw signal or in the measured band, or above the station's ceiling.
 - A station's background is the median RMS of all the blocks in its windows that have no gap and aren't
   flat. A block is a 32nd of a window, or up to 4 s if that's shorter. Of two middle values, a median
   takes the lower. For a swell that's slower than a block, that's up to a third below its RMS.
@@ -42,9 +33,14 @@
   window has to pass against both, so a ceiling never lets a window in.
 - The raw check for an earthquake sees the whole window at full strength. The check in the band sees
   it faded, as the average would, and takes its peak from the envelope, which it reads to about 3%.
+- So a window's fade can hide an earthquake. Under a swell that's too loud for the raw check, a 10 s
+  earthquake of 50 times the background passes in the first 10 s of a half-hour window, though not 10 s
+  later. The average gets it just as faded.
 - Rounding can get a band refused if it's exactly as low, or as narrow, as `1 / window_seconds`.
 - A gap that reaches outside the day is refused. A gap of no samples is ignored.
 - A stack has 16 to 32 points for each cycle of `high_hz`, whatever the sample rate.
+- A reference is the average of the days that the caller picks, and the caller stores it.
+- Results are the values that the calls return. The library opens no file.
 - Stacks are combined or compared only if their band, lag step and length are exactly equal.
 - Both sides of the coda are compared together, and give one result. Each lag counts once.
 - The coda is the reference's lags from `coda_start_seconds` to `coda_end_seconds`, with both ends.
@@ -55,4 +51,5 @@
   steps each way. So a search of ±1% reports changes up to ±0.99%.
 - The look beyond the search limit reads a stack up to about one lag step from its end. The search
   itself is refused unless it leaves three.
+- A match is poor if its correlation coefficient is below the caller's `min_quality`.
 - A match that's both poor and at the limit is called poor, even if a stretch beyond the limit is good.

@@ -51,8 +51,9 @@ out/rumble.h describes every type and field.
 - Several threads may correlate one Day at once, but not while a station is being added. Leave each
   call about 1.1 MB of stack.
 
-A day of 30 stations at 100 Hz, with all 435 pairs measured from 0.5 to 2 Hz, takes about 2.5 s on
-four cores. Each station then holds about 3 MB.
+A day of 30 stations at 100 Hz, with all 435 pairs measured from 0.5 to 2 Hz, takes about 10 s on
+four cores. About 8 s of that is `rumble_measure`, which uses one core and may be called from several
+threads. Each station then holds about 3 MB.
 
 ## Changes beyond the search limit
 A large change can match a whole cycle off, and look like a small one. So before `rumble_measure`

@@ -13,6 +13,14 @@ None.
 7. A change is never reported when a stretch beyond the search limit, within 5% and the stacks' reach,
    matches as well or better.
 8. A window that stays at or under its station's floor never enters an average or a background.
+9. A measured change has an error that's finite, and at least one part in a million. Where noise is even
+   over the band and the lags, the real scatter is within a factor of 1.5 of it.
+10. No change is reported with an error above its search's `max_error`.
+11. An unmeasured pair never enters a figure's change or error, and a figure's change lies between its
+    smallest and largest measured ones.
+12. In every figure, the measured and unmeasured pairs add up to the number offered.
+13. A figure is unmeasured if some of its pairs are at the search limit, and they're at least as many as
+    the measured ones.
 
 ## Other rules
 - Windows start at the day's first sample and don't overlap. A part-window at the end isn't offered.
@@ -53,3 +61,12 @@ None.
   itself is refused unless it leaves three.
 - A match is poor if its correlation coefficient is below the caller's `min_quality`.
 - A match that's both poor and at the limit is called poor, even if a stretch beyond the limit is good.
+- A result is `too_uncertain` only if no other reason applies. An error that equals `max_error` passes.
+- An error is at most 1, which is wider than any search, and means that the stacks say nothing of the
+  change. It isn't cut down to the search's own width.
+- A bad `max_error` is refused even if a stack has no windows.
+- `max_error` limits each pair's error. A figure's error can be above it, if its pairs disagree, and
+  below one part in a million, if they're many.
+- A figure takes a measured change of exactly -0.5 or 0.5, and ignores every quality.
+- A list of results with several faults is refused for the first of these, whatever its order: a station
+  that's out of range, a station paired with itself, a repeated pair, a bad change, a bad error.

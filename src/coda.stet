@@ -1,5 +1,7 @@
 // Compares a stretched stack with the reference, over the lags where scattered waves arrive.
 
+import ./scatter { Overlay }
+
 // The lags from `first` to `last`, on both sides of zero, counted in lag steps.
 pub data Coda { first: Size, last: Size }
 
@@ -30,6 +32,23 @@ pub fn Coda.quality(self, reference: [F64], current: [F64], change: F64) -> F64 
 
   scale = reference_energy.sqrt() * current_energy.sqrt()
   if scale > 0.0 { product / scale } else { 0.0 }
+}
+
+// Returns the values that `quality` compares, from the most negative lag to the most positive.
+pub fn Coda.overlay(self, reference: [F64], current: [F64], change: F64) -> List<Overlay> {
+  require reference.size == current.size
+
+  zero = reference.size / 2
+  shrink = 1.0 / (1.0 + change)
+  var overlay = List<Overlay>()
+  for lag in -@last..@last + 1 {
+    if lag.abs() < @first { continue }
+
+    found = value_at(current, F64(zero) + F64(lag) * shrink)
+    overlay.push(Overlay { lag, reference: reference[zero + lag], current: found })
+  }
+
+  overlay
 }
 
 // Reads between the values, along the cubic through the nearest four.

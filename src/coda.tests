@@ -54,3 +54,11 @@ test "every lag counts once, even lag zero" {
   current[5 + each(-2..=2)] = -1.0
   expect Coda { first: 0, last: 2 }.quality(ones, current, 0.0).is_near(3.0 / 5.0, 1e-12)
 }
+
+test "the overlay has the coda's lags on both sides, with the current stack stretched to match" {
+  overlay = coda.overlay(wave(0.0), wave(0.005), 0.005)
+  expect overlay.map(at => at.lag) == List.filled_by(801, i => i - 400).filter(x => x.abs() >= 100)
+  for at in overlay {
+    expect at.reference == wave(0.0)[500 + at.lag] and at.current.is_near(at.reference, 1e-3)
+  }
+}

@@ -33,6 +33,9 @@ pub fn Stack.is_like(self, other: Stack) -> Bool {
     and (@values.is_empty() or other.values.is_empty() or @values.size == other.values.size)
 }
 
+// Returns the band's width, as a share of all the frequencies that the lag step can hold.
+pub fn Stack.band_share(self) -> F64 { 2.0 * (@band.high_hz - @band.low_hz) * @lag_step_seconds }
+
 // Averages one pair's stacks from several days, to make a reference or a steadier result. Each used
 // window counts the same, and the counts are added up.
 export fn combine(stacks: [Stack]) -> Stack fails Problem {

@@ -2,6 +2,7 @@
 
 import ./coda { Coda }
 import ./problems { Problem }
+import ./scatter
 import ./settings { Band }
 import ./stacks { Stack }
 
@@ -24,6 +25,9 @@ pub data Match {
   change: F64,
   // The correlation coefficient at that stretch. A perfect match is 1.
   quality: F64,
+  // One standard deviation of the change, as a fraction, from the noise in both stacks. It's
+  // finite, and at least one part in a million.
+  error: F64,
 }
 
 // `no_windows` means that one of the stacks has no used window. A match that's both poor and at the
@@ -72,6 +76,11 @@ export fn measure(reference: Stack, current: Stack, search: Search) -> Measureme
       and found.quality > quality_at(reference, current, search, slowest_look(reference, search))
   }
 
+  // Its error is finite, and at least one part in a million.
+  claim if succeeds and result is :measured(found) {
+    found.error.is_finite() and found.error >= 1e-6
+  }
+
   // A good match isn't called poor, and a stack with windows isn't called empty.
   claim if succeeds and result is :unmeasured(why) {
     (why.reason is :no_windows) == (reference.windows.used == 0 or current.windows.used == 0)
@@ -90,7 +99,7 @@ export fn measure(reference: Stack, current: Stack, search: Search) -> Measureme
   }
 
   if coda.reach(search.max_change) > F64(current.values.size / 2) { fail :coda_out_of_reach }
-  judge(coda, reference.values, current.values, search)
+  judge(coda, reference.values, current.values, reference.band_share(), search)
 }
 
 // The lags from the first at or after the caller's start, to the last at or before the end.
@@ -131,7 +140,13 @@ fn coda_of(search: Search, stack: Stack) -> Coda? {
   }
 }
 
-fn judge(coda: Coda, reference: [F64], current: [F64], search: Search) -> Measurement {
+fn judge(
+  coda: Coda,
+  reference: [F64],
+  current: [F64],
+  band_share: F64,
+  search: Search,
+) -> Measurement {
   best = best_match(coda, reference, current, search.max_change)
   if not best.quality >= search.min_quality {
     :unmeasured(Unmeasured { reason: :poor_match, quality: best.quality })
@@ -139,12 +154,17 @@ fn judge(coda: Coda, reference: [F64], current: [F64], search: Search) -> Measur
       or is_matched_beyond(coda, reference, current, search.max_change, best.quality) {
     :unmeasured(Unmeasured { reason: :at_search_limit, quality: best.quality })
   } else {
-    :measured(best)
+    overlay = coda.overlay(reference, current, best.change)
+    error = scatter.error_of(overlay, band_share, best.change, best.quality)
+    :measured(Match { change: best.change, quality: best.quality, error })
   }
 }
 
+// A stretch that was tried, and how well it matched.
+data Trial { change: F64, quality: F64 }
+
 // Returns the best stretch, which is a limit itself unless one inside the range beats both limits.
-fn best_match(coda: Coda, reference: [F64], current: [F64], max_change: F64) -> Match {
+fn best_match(coda: Coda, reference: [F64], current: [F64], max_change: F64) -> Trial {
   slowest = match_at(coda, reference, current, -max_change)
   fastest = match_at(coda, reference, current, max_change)
   peak = best_peak(coda, reference, current, -max_change, max_change)
@@ -156,8 +176,8 @@ fn best_match(coda: Coda, reference: [F64], current: [F64], max_change: F64) -> 
   if slowest.quality > fastest.quality { slowest } else { fastest }
 }
 
-fn match_at(coda: Coda, reference: [F64], current: [F64], change: F64) -> Match {
-  Match { change, quality: coda.quality(reference, current, change) }
+fn match_at(coda: Coda, reference: [F64], current: [F64], change: F64) -> Trial {
+  Trial { change, quality: coda.quality(reference, current, change) }
 }
 
 // How far to look on each side for a stretch that the search limit would hide.

@@ -1,0 +1,86 @@
+// Works out how far noise would scatter a measured change.
+
+import math
+
+// The search finds a stretch no more closely than this, even without noise.
+pub const min_error = 1e-6
+
+// This is wider than any search, so it means that the stacks say nothing of the change.
+const no_information = 1.0
+
+// Leverage counts as the signal's if it's this many standard deviations above what noise gives.
+const significance = 5.0
+
+// The two stacks' values at one lag of the coda, once the current one is stretched to match.
+pub data Overlay { lag: Int, reference: F64, current: F64 }
+
+// How fast a stretch moves each stack's value, this far from lag zero. That's its slope times the
+// distance, with the stack scaled to an energy of 1. A sum of their squares or products is called
+// leverage.
+data Move { distance: F64, reference: F64, current: F64 }
+
+// Returns one standard deviation of a change whose match has this quality. Noise tilts the peak in
+// quality, and moves its top by that tilt over its curvature. Whatever doesn't match is taken as
+// noise that's even over the lags, and over a band that's `band_share` of all the frequencies.
+pub fn error_of(overlay: [Overlay], band_share: F64, change: F64, quality: F64) -> F64 {
+  claim 1e-6 <= result <= 1.0
+
+  // Noise keeps its leverage where the signal has died away, so a noisy stack has an excess.
+  moves = moves_of(overlay)
+  expected = math.sum_of(moves, move => move.reference * move.current) / quality
+  in_reference = max(math.sum_of(moves, move => move.reference.powi(2)) - expected, 0.0)
+  in_current = max(math.sum_of(moves, move => move.current.powi(2)) - expected, 0.0)
+  curvature = shared_leverage(moves, (in_reference * in_current).sqrt(), band_share)
+
+  // Each stack's noise tilts the peak through the signal, and through the other's noise. Rounding
+  // can take a perfect match's quality past 1.
+  through_signal = (1.0 + quality) * curvature / quality
+  through_noise = harmonic_mean(in_reference, in_current)
+  independent_values = F64(overlay.size) * band_share
+  tilt = (max(1.0 - quality, 0.0) * (through_signal + through_noise) / independent_values).sqrt()
+
+  error = (1.0 + change) * tilt / curvature
+  if curvature > 0.0 and error < no_information { max(error, min_error) } else { no_information }
+}
+
+// Returns the moves in order of their distance. Slopes are taken between neighbors in the coda, so
+// that no lag outside it counts.
+fn moves_of(overlay: [Overlay]) -> List<Move> {
+  reference_size = math.sum_of(overlay, at => at.reference.powi(2)).sqrt()
+  current_size = math.sum_of(overlay, at => at.current.powi(2)).sqrt()
+  var moves = List<Move>()
+  for i in 1..overlay.size {
+    (before, after) = (overlay[i - 1], overlay[i])
+    if after.lag != before.lag + 1 { continue }
+
+    distance = (F64(before.lag) + 0.5).abs()
+    moves.push(Move {
+      distance,
+      reference: distance * (after.reference - before.reference) / reference_size,
+      current: distance * (after.current - before.current) / current_size,
+    })
+  }
+
+  moves.sort_by(move => move.distance)
+  moves
+}
+
+// Returns the leverage that the stacks share, out to where their signal dies away. Past there, the
+// search picks a stretch at which their noises happen to agree, and that would pass for a sharp
+// peak. So this stops where the sum is farthest above chance, or at the end if it never is.
+fn shared_leverage(moves: [Move], noise_leverage: F64, band_share: F64) -> F64 {
+  noise_power = noise_leverage / math.sum_of(moves, move => move.distance.powi(2))
+  var total = 0.0, chance_variance = 0.0, best_margin = 0.0, best: F64? = none
+  for move in moves {
+    total += move.reference * move.current
+    chance_variance += (noise_power * move.distance.powi(2)).powi(2) / band_share
+    margin = total - significance * chance_variance.sqrt()
+    if margin > best_margin { (best_margin, best) = (margin, total) }
+  }
+
+  best else total
+}
+
+fn harmonic_mean(a: F64, b: F64) -> F64 {
+  if a + b > 0.0 { 2.0 * a * b / (a + b) } else { 0.0 }
+}

@@ -1,0 +1,146 @@
+import math { tau }
+import random
+
+import ./settings { Band }
+import ./stacks { Stack }
+import ./stretch { Match, Search, measure }
+import ./tally { Tally }
+
+const lag_step = 1.0 / 16.0
+const truth = -0.001
+
+const usual = Search {
+  coda_start_seconds: 10.0,
+  coda_end_seconds: 50.0,
+  max_change: 0.01,
+  min_quality: 0.5,
+}
+
+// Returns a stack of 61 tones from 0.4 to 1 Hz, which die away.
+fn dying(change: F64, decay_seconds: F64 = 25.0, reach_seconds: Size = 60) -> Stack {
+  side = 16 * reach_seconds
+  values = List.filled_by(2 * side + 1, i => {
+    seconds = F64(i - side) * lag_step * (1.0 + change)
+    tones = List.filled_by(61, k => (tau * (0.4 + F64(k) / 100.0) * seconds + F64(k * k)).cos())
+    (-seconds.abs() / decay_seconds).exp() * math.sum(tones) / 61.0
+  })
+
+  Stack {
+    windows: Tally { offered: 1, used: 1 },
+    band: Band { low_hz: 0.4, high_hz: 1.0 },
+    lag_step_seconds: lag_step,
+    values,
+  }
+}
+
+// Adds 200 cosines in the band, whose sum has an RMS of `size`.
+fn noisy(stack: Stack, size: F64, edit rng: random.Rng) -> Stack {
+  if size == 0.0 { return stack }
+
+  var values = stack.values
+  for _ in 0..200 {
+    (turn, phase) = (tau * (0.4 + 0.6 * rng.float()) * lag_step, tau * rng.float())
+
+    // Each of a cosine's values follows from the two before, which is far quicker than `cos`.
+    factor = 2.0 * turn.cos()
+    var last = size / 10.0 * (phase - turn).cos(), next = size / 10.0 * phase.cos()
+    for edit value in values {
+      value += next
+      (last, next) = (next, factor * next - last)
+    }
+  }
+
+  Stack { ..stack, values }
+}
+
+fn measured(reference: Stack, current: Stack, search: Search = usual) -> Match {
+  :measured(found) = measure(reference, current, search) else panic("it wasn't measured")
+  found
+}
+
+// Returns the RMS of how far the changes are from the truth, and of that over their errors. It
+// draws noise of these sizes in the reference and the current stack.
+fn spread(
+  reference: Stack,
+  current: Stack,
+  search: Search,
+  sizes: (F64, F64),
+  draws: Size,
+) -> (F64, F64) {
+  var rng = random.new(1), misses = 0.0, ratios = 0.0
+  for _ in 0..draws {
+    before = noisy(reference, sizes.0, edit rng)
+    found = measured(before, noisy(current, sizes.1, edit rng), search)
+    misses += (found.change - truth).powi(2)
+    ratios += ((found.change - truth) / found.error).powi(2)
+  }
+
+  ((misses / F64(draws)).sqrt(), (ratios / F64(draws)).sqrt())
+}
+
+test "with no noise, the error is about one part in a million" {
+  found = measured(dying(0.0), dying(truth))
+  expect found.change.is_near(truth, 1e-6) and 1e-6 <= found.error <= 1e-5
+  expect measured(dying(0.0), dying(0.0)).error == 1e-6
+}
+
+test "the error is the real scatter, for a long coda or a short one" {
+  (end, size, expected) =
+    each((50.0, 0.003, 0.00009), (50.0, 0.02, 0.0006), (20.0, 0.003, 0.00019), (20.0, 0.02, 0.0012))
+  search = Search { ..usual, coda_end_seconds: end }
+  (miss, ratio) = spread(dying(0.0), dying(truth), search, (0.0, size), 200)
+  expect 0.67 <= ratio <= 1.5
+
+  // The expected figures are rough, and the RMS of 200 draws itself varies by 5%.
+  expect miss.is_near(expected, 0.2 * expected)
+}
+
+test "the error covers the reference's noise too" {
+  (end, size) = (each(50.0, 20.0), each(0.003, 0.02))
+  search = Search { ..usual, coda_end_seconds: end }
+  (_, ratio) = spread(dying(0.0), dying(truth), search, (size, size), 200)
+
+  // Leaving out one stack's noise would give 1.41, so this asks for more than a factor of 1.5.
+  expect 0.8 <= ratio <= 1.25
+}
+
+test "the error is honest for a coda that's mostly dead, whichever stacks have noise" {
+  sizes = each((0.006, 0.006), (0.0, 0.006), (0.006, 0.0))
+  search = Search { ..usual, coda_start_seconds: 2.0, coda_end_seconds: 55.0, max_change: 0.03 }
+  (_, ratio) = spread(dying(0.0, 5.0), dying(truth, 5.0), search, sizes, 100)
+  expect 0.67 <= ratio <= 1.5
+}
+
+test "the error is honest for the shortest coda" {
+  start = each(5.0, 10.0, 15.0)
+  search = Search { ..usual, coda_start_seconds: start, coda_end_seconds: start + 2.5 }
+  (_, ratio) = spread(dying(0.0, 25.0, 20), dying(truth, 25.0, 20), search, (0.003, 0.003), 200)
+  expect 0.67 <= ratio <= 1.5
+}
+
+test "the error doesn't depend on how strong either stack is, or on the units of time" {
+  var rng = random.new(1)
+  (before, after) = (noisy(dying(0.0), 0.01, edit rng), noisy(dying(truth), 0.01, edit rng))
+  (gain, other_gain) = each((1e-100, 1.0), (1.0, 1e-100), (1e-9, 1e-3))
+  quicker = Stack {
+    ..before,
+    band: Band { low_hz: 1.6, high_hz: 4.0 },
+    lag_step_seconds: 1.0 / 64.0,
+  }
+
+  found = measured(
+    Stack { ..quicker, values: before.values.map(x => gain * x) },
+    Stack { ..quicker, values: after.values.map(x => other_gain * x) },
+    Search { ..usual, coda_start_seconds: 2.5, coda_end_seconds: 12.5 },
+  )
+  expect found.error.is_near(measured(before, after).error, 1e-9)
+}
+
+test "stacks that a stretch doesn't move, or moves apart, say nothing of the change" {
+  slope = each(0.0, 0.01)
+  overlay = List.filled_by(50, lag => {
+    Overlay { lag, reference: 1.0 + slope * F64(lag), current: 1.0 - slope * F64(lag) }
+  })
+
+  expect error_of(overlay, 0.075, 0.0, each(0.9, 1.0)) == 1.0
+}

@@ -21,6 +21,7 @@ pub table Problem    | words: Str {
   bad_coda           | "the coda must start at 0 or later, and last at least 1 / min(low_hz, band width)"
   coda_out_of_reach  | "the stretched coda passes the end of the stack, so raise max_lag_seconds"
   bad_floor          | "a floor must be finite, above 0, and below the station's ceiling if it has one"
+  bad_max_error      | "max_error must be finite and above 0"
 }
 
 // Returns the problem in words. There's nothing to free, and no zero byte at the end.

@@ -3,7 +3,7 @@ import random
 
 import ./settings { Band }
 import ./stacks { Stack }
-import ./stretch { Match, Search, measure }
+import ./stretch { Doubt, Match, Search, Unmeasured, measure }
 import ./tally { Tally }
 
 const lag_step = 1.0 / 16.0
@@ -143,4 +143,51 @@ test "stacks that a stretch doesn't move, or moves apart, say nothing of the cha
   })
 
   expect error_of(overlay, 0.075, 0.0, each(0.9, 1.0)) == 1.0
+}
+
+// Returns the current stack for a change, with one draw of noise of this size.
+fn noisy_day(size: F64, change: F64 = truth) -> Stack {
+  var rng = random.new(1)
+  noisy(dying(change), size, edit rng)
+}
+
+test "a change whose error is above max_error is too uncertain, and keeps its quality" {
+  (before, after, search) = (dying(0.0), dying(truth), Search { ..usual, max_error: 0.00025 })
+  var rng = random.new(1), mean_quality = 0.0
+  for _ in 0..50 {
+    (calm, loud) = (noisy(after, 0.003, edit rng), noisy(after, 0.02, edit rng))
+    expect measured(before, calm, search) == measured(before, calm)
+
+    quality = measured(before, loud).quality
+    expect measure(before, loud, search)
+      == :unmeasured(Unmeasured { reason: :too_uncertain, quality })
+    mean_quality += quality / 50.0
+  }
+
+  expect mean_quality.is_near(0.85, 0.01)
+}
+
+test "an error of exactly max_error passes, and the next one up doesn't" {
+  (before, after) = (dying(0.0), noisy_day(each(0.0, 0.003, 0.02)))
+  found = measured(before, after)
+  expect measured(before, after, Search { ..usual, max_error: found.error }) == found
+  expect measure(before, after, Search { ..usual, max_error: found.error.nextafter(0.0) })
+    == :unmeasured(Unmeasured { reason: :too_uncertain, quality: found.quality })
+}
+
+test "the older reasons come before too_uncertain" {
+  (after, reason) = each(
+    (dying(-0.012), Doubt.at_search_limit),
+    (noisy_day(0.2), Doubt.poor_match),
+    (Stack { ..dying(0.0), windows: Tally { offered: 0 }, values: [] }, Doubt.no_windows),
+  )
+  expect measure(dying(0.0), after, Search { ..usual, max_error: 1e-7 }) is :unmeasured(why)
+    and why.reason == reason
+}
+
+test "a max_error that isn't finite and above 0 is refused, even with no windows" {
+  search = Search { ..usual, max_error: each(0.0, -1.0, F64.nan(), F64.infinity()) }
+  empty = Stack { ..dying(0.0), windows: Tally { offered: 0 }, values: [] }
+  expect measure(dying(0.0), dying(truth), search) fails :bad_max_error
+  expect measure(dying(0.0), empty, search) fails :bad_max_error
 }

@@ -17,6 +17,8 @@ pub data Search {
   max_change: F64,
   // A match whose quality is below this is poor.
   min_quality: F64,
+  // A change whose error is above this fraction is too uncertain. Without one, any error passes.
+  max_error: F64? = none,
 }
 
 pub data Match {
@@ -31,8 +33,9 @@ pub data Match {
 }
 
 // `no_windows` means that one of the stacks has no used window. A match that's both poor and at the
-// search limit is called poor.
-pub type Doubt = no_windows | poor_match | at_search_limit
+// search limit is called poor, and one is `too_uncertain` only if no other reason applies. C sees
+// these as numbers, so a new one goes last.
+pub type Doubt = no_windows | poor_match | at_search_limit | too_uncertain
 
 pub data Unmeasured {
   reason: Doubt,
@@ -81,6 +84,11 @@ export fn measure(reference: Stack, current: Stack, search: Search) -> Measureme
     found.error.is_finite() and found.error >= 1e-6
   }
 
+  // No change is reported with an error above the caller's limit.
+  claim if succeeds and result is :measured(found) and search.max_error is some(limit) {
+    found.error <= limit
+  }
+
   // A good match isn't called poor, and a stack with windows isn't called empty.
   claim if succeeds and result is :unmeasured(why) {
     (why.reason is :no_windows) == (reference.windows.used == 0 or current.windows.used == 0)
@@ -92,6 +100,9 @@ export fn measure(reference: Stack, current: Stack, search: Search) -> Measureme
   if not current.is_like(reference) { fail :mismatched_stacks }
   if not 0.0 < search.max_change <= 0.5 { fail :bad_max_change }
   if not 0.0 < search.min_quality <= 1.0 { fail :bad_min_quality }
+  if search.max_error is some(limit) and not (limit.is_finite() and limit > 0.0) {
+    fail :bad_max_error
+  }
 
   coda = coda_of(search, reference) else fail :bad_coda
   if reference.values.is_empty() or current.values.is_empty() {
@@ -99,7 +110,34 @@ export fn measure(reference: Stack, current: Stack, search: Search) -> Measureme
   }
 
   if coda.reach(search.max_change) > F64(current.values.size / 2) { fail :coda_out_of_reach }
-  judge(coda, reference.values, current.values, reference.band_share(), search)
+  measurement = judge(
+    coda,
+    reference.values,
+    current.values,
+    reference.band_share(),
+    search.max_change,
+    search.min_quality,
+  )
+  if measurement is :measured(found) and search.max_error is some(limit) and found.error > limit {
+    return :unmeasured(Unmeasured { reason: :too_uncertain, quality: found.quality })
+  }
+
+  measurement
+}
+
+// All that a `max_error` does is to withhold the changes whose errors are above it.
+pub proof fn max_error_only_withholds(reference: Stack, current: Stack, search: Search) {
+  spec unlimited = Search { ..search, max_error: none }
+
+  claim if measure(reference, current, search) succeeds {
+    (plain, limited) = (measure(reference, current, unlimited), measure(reference, current, search))
+    if plain is :measured(found) and search.max_error is some(limit) and found.error > limit {
+      limited is :unmeasured(why) and why.reason is :too_uncertain and why.quality == found.quality
+    } else {
+      identical(limited, plain)
+        and not (limited is :unmeasured(why) and why.reason is :too_uncertain)
+    }
+  }
 }
 
 // The lags from the first at or after the caller's start, to the last at or before the end.
@@ -113,6 +151,7 @@ spec fn is_sensible(search: Search, band: Band) -> Bool {
   seconds = search.coda_end_seconds - search.coda_start_seconds
   0.0 < search.max_change <= 0.5
     and 0.0 < search.min_quality <= 1.0
+    and 0.0 < (search.max_error else 1.0) < F64.infinity()
     and search.coda_start_seconds >= 0.0
     and seconds * min(band.low_hz, band.high_hz - band.low_hz) >= 1.0
 }
@@ -145,13 +184,14 @@ fn judge(
   reference: [F64],
   current: [F64],
   band_share: F64,
-  search: Search,
+  max_change: F64,
+  min_quality: F64,
 ) -> Measurement {
-  best = best_match(coda, reference, current, search.max_change)
-  if not best.quality >= search.min_quality {
+  best = best_match(coda, reference, current, max_change)
+  if not best.quality >= min_quality {
     :unmeasured(Unmeasured { reason: :poor_match, quality: best.quality })
-  } else if not best.change.abs() < search.max_change
-      or is_matched_beyond(coda, reference, current, search.max_change, best.quality) {
+  } else if not best.change.abs() < max_change
+      or is_matched_beyond(coda, reference, current, max_change, best.quality) {
     :unmeasured(Unmeasured { reason: :at_search_limit, quality: best.quality })
   } else {
     overlay = coda.overlay(reference, current, best.change)

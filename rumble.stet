@@ -1,8 +1,9 @@
 // Measures tiny changes in seismic wave speed from background noise.
 //
 // Make a Day, add each station's recording to it, and correlate the pairs. Then measure each pair's
-// stack against a reference, which `combine` makes from earlier days.
+// stack against a reference, which `combine` makes from earlier days, and summarize the results.
 
+import ./src/network
 import ./src/problems { Problem }
 import ./src/settings { Layout, Settings }
 import ./src/spectra { Analyzer, SpectrumPair }

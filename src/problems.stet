@@ -22,6 +22,12 @@ pub table Problem    | words: Str {
   coda_out_of_reach  | "the stretched coda passes the end of the stack, so raise max_lag_seconds"
   bad_floor          | "a floor must be finite, above 0, and below the station's ceiling if it has one"
   bad_max_error      | "max_error must be finite and above 0"
+  bad_station_count  | "a network must have from 2 to 100,000 stations"
+  bad_min_pairs      | "min_pairs must be at least 1"
+  self_pair          | "a result can't pair a station with itself"
+  repeated_pair      | "a pair is listed twice, in one order or the other"
+  bad_change         | "a measured change must be from -0.5 to 0.5"
+  bad_error          | "a measured change's error must be finite, and at least 0.000001"
 }
 
 // Returns the problem in words. There's nothing to free, and no zero byte at the end.

@@ -1,12 +1,13 @@
 // A small batch job. It makes each pair's reference from three calm days, and then prints a line of
-// CSV for each pair on each later day.
+// CSV for each pair on each later day. A second table has each day's figures for the network and
+// the stations.
 #include <inttypes.h>
 #include <stdio.h>
 #include <stdlib.h>
 #include "rumble.h"
 #include "volcano.h"
 
-enum { STATIONS = 3, PAIRS = 3, CALM_DAYS = 3, DAYS = 9, RATE = 10, SAMPLES = 86400 * RATE };
+enum { STATIONS = 3, PAIRS = 3, MIN_PAIRS = 2, CALM_DAYS = 3, DAYS = 9, RATE = 10, SAMPLES = 86400 * RATE };
 
 static const int pairs[PAIRS][2] = {{0, 1}, {0, 2}, {1, 2}};
 
@@ -89,22 +90,55 @@ static void print_measurement(rumble_Measurement measurement) {
     [rumble_Doubt_no_windows] = "no_windows",
     [rumble_Doubt_poor_match] = "poor_match",
     [rumble_Doubt_at_search_limit] = "at_search_limit",
+    [rumble_Doubt_too_uncertain] = "too_uncertain",
   };
 
   if (measurement.kind == rumble_Measurement_measured) {
-    printf("%+.3f,%.2f,measured\n", 100 * measurement.measured.change, measurement.measured.quality);
+    rumble_Match match = measurement.measured;
+    printf("%+.3f,%.2f,measured,%.4f\n", 100 * match.change, match.quality, 100 * match.error);
   } else if (measurement.unmeasured.quality.is_some) {
-    printf(",%.2f,%s\n", measurement.unmeasured.quality.value, doubts[measurement.unmeasured.reason]);
+    printf(",%.2f,%s,\n", measurement.unmeasured.quality.value, doubts[measurement.unmeasured.reason]);
   } else {
-    printf(",,%s\n", doubts[measurement.unmeasured.reason]);
+    printf(",,%s,\n", doubts[measurement.unmeasured.reason]);
   }
+}
+
+static void print_figure(rumble_Figure figure) {
+  static const char *const doubts[] = {
+    [rumble_FigureDoubt_at_search_limit] = "at_search_limit",
+    [rumble_FigureDoubt_too_few_pairs] = "too_few_pairs",
+  };
+
+  rumble_PairCounts counts = figure.pairs;
+  printf("%" PRId64 ",%" PRId64 ",%" PRId64 ",%" PRId64 ",%" PRId64 ",%" PRId64 ",", counts.offered,
+         counts.measured, counts.no_windows, counts.poor_match, counts.at_search_limit, counts.too_uncertain);
+  if (figure.outcome.kind == rumble_Outcome_measured) {
+    printf("%+.3f,%.4f,measured\n", 100 * figure.outcome.measured.change, 100 * figure.outcome.measured.error);
+  } else {
+    printf(",,%s\n", doubts[figure.outcome.unmeasured]);
+  }
+}
+
+static void print_figures(int day, const rumble_PairResult results[PAIRS]) {
+  rumble_SummaryOrProblem summary = rumble_summarize(STATIONS, MIN_PAIRS, (rumble_PairResultSlice){results, PAIRS});
+  if (summary.kind == rumble_SummaryOrProblem_failed) give_up(summary.failed);
+
+  printf("%d,network,", day);
+  print_figure(summary.ok.network);
+  for (int station = 0; station < STATIONS; station++) {
+    printf("%d,station %d,", day, station);
+    print_figure(summary.ok.stations.data[station]);
+  }
+
+  rumble_drop_Summary(&summary.ok);
 }
 
 int main(void) {
   rumble_Stack references[PAIRS], today[PAIRS];
+  rumble_PairResult results[DAYS][PAIRS];
   make_references(references);
 
-  puts("day,pair,offered,used,gap,earthquake,flat,change_percent,quality,status");
+  puts("day,pair,offered,used,gap,earthquake,flat,change_percent,quality,status,error_percent");
   for (int day = CALM_DAYS; day < DAYS; day++) {
     correlate_day(day, today);
     for (int pair = 0; pair < PAIRS; pair++) {
@@ -116,9 +150,15 @@ int main(void) {
              pairs[pair][1], windows.offered, windows.used, windows.rejected.gap,
              windows.rejected.earthquake, windows.rejected.flat);
       print_measurement(result.ok);
+      results[day][pair] =
+        (rumble_PairResult){.first = pairs[pair][0], .second = pairs[pair][1], .measurement = result.ok};
       rumble_drop_Stack(&today[pair]);
     }
   }
+
+  puts("\nday,figure,offered,measured,no_windows,poor_match,at_search_limit,too_uncertain,"
+       "change_percent,error_percent,status");
+  for (int day = CALM_DAYS; day < DAYS; day++) print_figures(day, results[day]);
 
   for (int pair = 0; pair < PAIRS; pair++) rumble_drop_Stack(&references[pair]);
   return fflush(stdout) == 0 ? 0 : 1;

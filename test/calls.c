@@ -13,6 +13,8 @@
 // A caller may have logged or stored these.
 _Static_assert(rumble_Problem_bad_ceiling == 9 && rumble_Problem_coda_out_of_reach == 18 &&
                rumble_Problem_bad_floor == 19, "the problems keep their numbers");
+_Static_assert(rumble_Doubt_no_windows == 0 && rumble_Doubt_poor_match == 1 && rumble_Doubt_at_search_limit == 2 &&
+               rumble_Doubt_too_uncertain == 3, "the reasons keep their numbers");
 
 enum { RATE = 100, SAMPLES = 86400 * RATE, STATIONS = 30, THREADS = 4 };
 
@@ -74,13 +76,25 @@ static rumble_Match measure(const rumble_Stack *reference, const rumble_Stack *c
   return result.ok.measured;
 }
 
+static rumble_PairResult measured_pair(int first, int second, rumble_Match match) {
+  rumble_Measurement measurement = {.kind = rumble_Measurement_measured, .measured = match};
+  return (rumble_PairResult){.first = first, .second = second, .measurement = measurement};
+}
+
+static rumble_Summary summarize(int stations, const rumble_PairResult *results, size_t count) {
+  rumble_SummaryOrProblem summary = rumble_summarize(stations, 2, (rumble_PairResultSlice){results, count});
+  EXPECT(summary.kind == rumble_SummaryOrProblem_ok && summary.ok.stations.size == (size_t)stations);
+  return summary.ok;
+}
+
 static bool have_same_values(const rumble_Stack *a, const rumble_Stack *b) {
   return a->values.size == b->values.size &&
          memcmp(a->values.data, b->values.data, a->values.size * sizeof(double)) == 0;
 }
 
 static void test_every_pair_is_measured(const rumble_Day *before, const rumble_Day *after, double change) {
-  double total = 0, worst = 0, start = now();
+  static rumble_PairResult results[STATIONS * (STATIONS - 1) / 2];
+  double total = 0, worst = 0, squared_ratios = 0, start = now();
   int pairs = 0;
   for (int first = 0; first < STATIONS; first++) {
     for (int second = first + 1; second < STATIONS; second++, pairs++) {
@@ -89,7 +103,10 @@ static void test_every_pair_is_measured(const rumble_Day *before, const rumble_D
       EXPECT(current.windows.offered == 48 && current.windows.used == 47 - gaps);
       EXPECT(current.windows.rejected.gap == gaps && current.windows.rejected.earthquake == 1);
 
-      double error = measure(&reference, &current).change - change;
+      rumble_Match match = measure(&reference, &current);
+      results[pairs] = measured_pair(first, second, match);
+      double error = match.change - change;
+      squared_ratios += pow(error / match.error, 2);
       total += error;
       worst = fmax(worst, fabs(error));
       rumble_drop_Stack(&reference);
@@ -103,6 +120,15 @@ static void test_every_pair_is_measured(const rumble_Day *before, const rumble_D
 
   // One pair has the day's noise in it. Most of that cancels in the mean, which would show a bias.
   EXPECT(worst < 2e-4 && fabs(total / pairs) < 2e-5);
+
+  double ratio = sqrt(squared_ratios / pairs);
+  rumble_Summary summary = summarize(STATIONS, results, (size_t)pairs);
+  rumble_Estimate network = summary.network.outcome.measured;
+  printf("scatter over error %.2f, network off by %.1e with an error of %.1e\n", ratio, network.change - change,
+         network.error);
+  EXPECT(ratio > 0.67 && ratio < 1.5);
+  EXPECT(summary.network.outcome.kind == rumble_Outcome_measured && fabs(network.change - change) < 2e-5);
+  rumble_drop_Summary(&summary);
 }
 
 typedef struct {
@@ -180,6 +206,42 @@ static void test_a_floor_finds_a_sensor_that_flickers_for_most_of_the_day(void) 
   rumble_drop_Day(&day);
 }
 
+static void test_a_max_error_withholds_a_change(const rumble_Day *before, const rumble_Day *after) {
+  rumble_Stack reference = correlate(before, 0, 1), current = correlate(after, 0, 1);
+  rumble_Search strict = search;
+  strict.max_error = (rumble_F64OrNone){.is_some = true, .value = measure(&reference, &current).error / 2};
+  rumble_MeasurementOrProblem result = rumble_measure(&reference, &current, &strict);
+  EXPECT(result.kind == rumble_MeasurementOrProblem_ok && result.ok.kind == rumble_Measurement_unmeasured);
+  EXPECT(result.ok.unmeasured.reason == rumble_Doubt_too_uncertain);
+  rumble_drop_Stack(&reference);
+  rumble_drop_Stack(&current);
+}
+
+// The stations are in a ring, and each is paired with the ten on each side of it.
+static void test_the_largest_network_is_summarized(void) {
+  enum { MOST = 100000, REACH = 10, COUNT = MOST * REACH };
+  rumble_PairResult *results = malloc(COUNT * sizeof *results);
+  EXPECT(results);
+  for (int i = 0; i < COUNT; i++) {
+    rumble_Match match = {.change = i % 2 ? 0.001 : 0.003, .quality = 1, .error = 0.01};
+    results[i] = measured_pair(i / REACH, (i / REACH + 1 + i % REACH) % MOST, match);
+  }
+
+  double start = now();
+  rumble_Summary summary = summarize(MOST, results, COUNT);
+  printf("%d pairs summarized in %.1f s\n", COUNT, now() - start);
+  rumble_Estimate network = summary.network.outcome.measured;
+  EXPECT(summary.network.pairs.measured == COUNT);
+  EXPECT(fabs(network.change - 0.002) < 1e-12 && fabs(network.error - 1e-5) < 1e-12);
+  for (int station = 0; station < MOST; station++) {
+    rumble_Figure figure = summary.stations.data[station];
+    EXPECT(figure.pairs.measured == 2 * REACH && fabs(figure.outcome.measured.change - 0.002) < 1e-12);
+  }
+
+  rumble_drop_Summary(&summary);
+  free(results);
+}
+
 static void test_mistakes_are_refused_without_a_crash(void) {
   rumble_DayOrProblem unset = rumble_Day_new(&(rumble_Settings){0}, SAMPLES);
   EXPECT(unset.kind == rumble_DayOrProblem_failed && unset.failed == rumble_Problem_bad_sample_rate);
@@ -196,6 +258,9 @@ static void test_mistakes_are_refused_without_a_crash(void) {
   rumble_StackOrProblem none = rumble_combine((rumble_StackSlice){NULL, 0});
   EXPECT(none.kind == rumble_StackOrProblem_failed && none.failed == rumble_Problem_no_stacks);
 
+  rumble_SummaryOrProblem lonely = rumble_summarize(1, 1, (rumble_PairResultSlice){NULL, 0});
+  EXPECT(lonely.kind == rumble_SummaryOrProblem_failed && lonely.failed == rumble_Problem_bad_station_count);
+
   rumble_StackOrProblem unknown = rumble_Day_correlate(&day, 0, INT64_MIN);
   EXPECT(unknown.kind == rumble_StackOrProblem_failed);
   rumble_Str message = rumble_Problem_message(unknown.failed);
@@ -207,9 +272,11 @@ int main(void) {
   test_mistakes_are_refused_without_a_crash();
   test_a_ceiling_finds_shaking_that_lasts_most_of_the_day();
   test_a_floor_finds_a_sensor_that_flickers_for_most_of_the_day();
+  test_the_largest_network_is_summarized();
 
   rumble_Day before = record_day(0, 0, STATIONS), after = record_day(1, -0.00123, STATIONS);
   test_every_pair_is_measured(&before, &after, -0.00123);
+  test_a_max_error_withholds_a_change(&before, &after);
   test_threads_share_a_day(&before);
   test_a_reference_may_be_in_the_callers_memory(&before);
   test_one_core_gives_the_same_values(&before);

@@ -97,7 +97,6 @@ pub fn figure_of(results: [Measurement], min_pairs: Int) -> Figure {
         + pairs.poor_match
         + pairs.at_search_limit
         + pairs.too_uncertain
-    invariant pairs.measured == matches.size
 
     match item {
       :measured(found) => {

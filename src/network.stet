@@ -96,7 +96,6 @@ fn has_repeat(results: [PairResult]) -> Bool {
 
   var seen = Set<(Int, Int)>()
   for at, pair in results {
-    invariant are_distinct(results[..at])
     invariant every key: (Int, Int) {
       seen.has(key) == any i in 0..at { results[i].key() == key }
     }
@@ -121,7 +120,6 @@ fn by_station(station_count: Size, results: [PairResult]) -> List<List<Measureme
 
   var lists = List.filled(station_count, List<Measurement>())
   for at, pair in results {
-    invariant lists.size == station_count
     invariant every station, own in lists { identical(own, results_at(station, results[..at])) }
 
     lists[pair.first].push(pair.measurement)

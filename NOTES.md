@@ -1,7 +1,12 @@
 # Notes
 
 ## Open questions
-None.
+- May an error miss rule 9's factor of 1.5 where the stacks hardly tell the change? One pair of stacks
+  can't always show how noisy it is. That's so for a coda near the shortest allowed, for one that's
+  nearly all noise in both stacks, and where a peak a cycle off is nearly as good. Such results are
+  measured for now, mostly with an error that's too large. README.md gives the figures.
+- Should `max_error` also withhold a figure? The ticket gives the new call no such limit, so for now it
+  limits only each pair. A figure's error can be above it, if its pairs disagree.
 
 ## Rules that must always hold
 1. A window with a gap at either station never enters an average.
@@ -15,7 +20,7 @@ None.
 8. A window that stays at or under its station's floor never enters an average or a background.
 9. A measured change has an error that's finite, and at least one part in a million. Where noise is even
    over the band and the lags, the real scatter is within a factor of 1.5 of it.
-10. No change is reported with an error above its search's `max_error`.
+10. No pair's change is reported with an error above its search's `max_error`.
 11. An unmeasured pair never enters a figure's change or error, and a figure's change lies between its
     smallest and largest measured ones.
 12. In every figure, the measured and unmeasured pairs add up to the number offered.
@@ -65,8 +70,7 @@ None.
 - An error is at most 1, which is wider than any search, and means that the stacks say nothing of the
   change. It isn't cut down to the search's own width.
 - A bad `max_error` is refused even if a stack has no windows.
-- `max_error` limits each pair's error. A figure's error can be above it, if its pairs disagree, and
-  below one part in a million, if they're many.
+- A figure's error can be below one part in a million, though no pair's is.
 - A figure takes a measured change of exactly -0.5 or 0.5, and ignores every quality.
 - A list of results with several faults is refused for the first of these, whatever its order: a station
   that's out of range, a station paired with itself, a repeated pair, a bad change, a bad error.

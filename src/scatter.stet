@@ -14,16 +14,49 @@ const significance = 5.0
 // The two stacks' values at one lag of the coda, once the current one is stretched to match.
 pub data Overlay { lag: Int, reference: F64, current: F64 }
 
+// A stretch that was tried, and how well it matched.
+pub data Trial { change: F64, quality: F64 }
+
 // How fast a stretch moves each stack's value, this far from lag zero. That's its slope times the
 // distance, with the stack scaled to an energy of 1. A sum of their squares or products is called
 // leverage.
 data Move { distance: F64, reference: F64, current: F64 }
 
-// Returns one standard deviation of a change whose match has this quality. Noise tilts the peak in
-// quality, and moves its top by that tilt over its curvature. Whatever doesn't match is taken as
-// noise that's even over the lags, and over a band that's `band_share` of all the frequencies.
-pub fn error_of(overlay: [Overlay], band_share: F64, change: F64, quality: F64) -> F64 {
+// Returns one standard deviation of the best change. Whatever doesn't match is taken as noise
+// that's even over the lags, and over a band that's `band_share` of all the frequencies. It can
+// move the peak in quality, or make it the wrong one among its `rivals`.
+pub fn error_of(overlay: [Overlay], band_share: F64, best: Trial, rivals: [Trial]) -> F64 {
   claim 1e-6 <= result <= 1.0
+
+  within_peak = shift_of_peak(overlay, band_share, best)
+  error = within_peak.hypot(skip_between_peaks(best, rivals, F64(overlay.size) * band_share))
+  if error < no_information { max(error, min_error) } else { no_information }
+}
+
+// Returns the RMS distance to the true peak, with each rival weighed by its odds against the best.
+// Those fall with how much more it leaves unexplained, as Student's t does. With trial noise, a
+// Gaussian's tail gave errors down to a third of the scatter, and a heavier one gave over twice it.
+fn skip_between_peaks(best: Trial, rivals: [Trial], independent_values: F64) -> F64 {
+  var total = 1.0, squares = 0.0
+  for rival in rivals {
+    if rival.quality <= 0.0 { continue }
+
+    excess = unexplained(rival.quality) / unexplained(best.quality) - 1.0
+    odds = (1.0 + excess / 2.0).pow(-independent_values)
+    total += odds
+    squares += odds * (rival.change - best.change).powi(2)
+  }
+
+  (squares / total).sqrt()
+}
+
+// Returns the share of a stack's energy that the other doesn't explain. Rounding hides anything
+// less than epsilon, and can take a perfect match's quality past 1.
+fn unexplained(quality: F64) -> F64 { max(1.0 - quality * quality, F64.epsilon()) }
+
+// Noise tilts a peak, and moves its top by that tilt over its curvature.
+fn shift_of_peak(overlay: [Overlay], band_share: F64, peak: Trial) -> F64 {
+  quality = peak.quality
 
   // Noise keeps its leverage where the signal has died away, so a noisy stack has an excess.
   moves = moves_of(overlay)
@@ -31,16 +64,13 @@ pub fn error_of(overlay: [Overlay], band_share: F64, change: F64, quality: F64) 
   in_reference = max(math.sum_of(moves, move => move.reference.powi(2)) - expected, 0.0)
   in_current = max(math.sum_of(moves, move => move.current.powi(2)) - expected, 0.0)
   curvature = shared_leverage(moves, (in_reference * in_current).sqrt(), band_share)
+  if curvature <= 0.0 { return no_information }
 
-  // Each stack's noise tilts the peak through the signal, and through the other's noise. Rounding
-  // can take a perfect match's quality past 1.
-  through_signal = (1.0 + quality) * curvature / quality
-  through_noise = harmonic_mean(in_reference, in_current)
-  independent_values = F64(overlay.size) * band_share
-  tilt = (max(1.0 - quality, 0.0) * (through_signal + through_noise) / independent_values).sqrt()
-
-  error = (1.0 + change) * tilt / curvature
-  if curvature > 0.0 and error < no_information { max(error, min_error) } else { no_information }
+  // Each stack's noise tilts the peak through the signal, and through the other's noise.
+  through_signal = curvature / quality
+  through_noise = harmonic_mean(in_reference, in_current) / (1.0 + quality)
+  noise = unexplained(quality) / (F64(overlay.size) * band_share)
+  (1.0 + peak.change) * (noise * (through_signal + through_noise)).sqrt() / curvature
 }
 
 // Returns the moves in order of their distance. Slopes are taken between neighbors in the coda, so

@@ -16,18 +16,26 @@ const usual = Search {
   min_quality: 0.5,
 }
 
-// Returns a stack of 61 tones from 0.4 to 1 Hz, which die away.
-fn dying(change: F64, decay_seconds: F64 = 25.0, reach_seconds: Size = 60) -> Stack {
+// Returns a stack of 61 tones from `low_hz` to 1 Hz, which die away.
+fn dying(
+  change: F64,
+  decay_seconds: F64 = 25.0,
+  reach_seconds: Size = 60,
+  low_hz: F64 = 0.4,
+) -> Stack {
   side = 16 * reach_seconds
   values = List.filled_by(2 * side + 1, i => {
     seconds = F64(i - side) * lag_step * (1.0 + change)
-    tones = List.filled_by(61, k => (tau * (0.4 + F64(k) / 100.0) * seconds + F64(k * k)).cos())
+    tones = List.filled_by(
+      61,
+      k => (tau * (low_hz + (1.0 - low_hz) * F64(k) / 60.0) * seconds + F64(k * k)).cos(),
+    )
     (-seconds.abs() / decay_seconds).exp() * math.sum(tones) / 61.0
   })
 
   Stack {
     windows: Tally { offered: 1, used: 1 },
-    band: Band { low_hz: 0.4, high_hz: 1.0 },
+    band: Band { low_hz, high_hz: 1.0 },
     lag_step_seconds: lag_step,
     values,
   }
@@ -39,7 +47,8 @@ fn noisy(stack: Stack, size: F64, edit rng: random.Rng) -> Stack {
 
   var values = stack.values
   for _ in 0..200 {
-    (turn, phase) = (tau * (0.4 + 0.6 * rng.float()) * lag_step, tau * rng.float())
+    hz = stack.band.low_hz + (stack.band.high_hz - stack.band.low_hz) * rng.float()
+    (turn, phase) = (tau * hz * lag_step, tau * rng.float())
 
     // Each of a cosine's values follows from the two before, which is far quicker than `cos`.
     factor = 2.0 * turn.cos()
@@ -118,6 +127,29 @@ test "the error is honest for the shortest coda" {
   expect 0.67 <= ratio <= 1.5
 }
 
+test "the error covers the chance that noise has put the match a whole cycle off" {
+  // A cycle is about 0.9% here, and the peaks on each side are nearly as high as the true one.
+  (before, after) = (dying(0.0, 1000.0, 140, 0.9), dying(truth, 1000.0, 140, 0.9))
+  search = Search { ..usual, coda_start_seconds: 100.0, coda_end_seconds: 130.0, max_change: 0.02 }
+  var rng = random.new(1), matches = List<Match>()
+  for _ in 0..200 {
+    result = measure(noisy(before, 0.05, edit rng), noisy(after, 0.05, edit rng), search)
+    if result is :measured(found) { matches.push(found) }
+  }
+
+  expect matches.size > 150 and matches.count(found => (found.change - truth).abs() > 0.005) > 20
+  ratios = math.sum_of(matches, found => ((found.change - truth) / found.error).powi(2))
+  expect 0.67 <= (ratios / F64(matches.size)).sqrt() <= 1.5
+}
+
+test "a rival that ties is as likely as the best, and a poor or backward one counts for nothing" {
+  best = Trial { change: 0.001, quality: each(0.9, 1.0) }
+  expect skip_between_peaks(best, [Trial { ..best, change: 0.011 }], 50.0)
+    .is_near(0.01 / F64(2.0).sqrt(), 1e-12)
+  expect skip_between_peaks(best, [Trial { change: 0.011, quality: each(0.3, -0.95) }], 50.0)
+    < 1e-12
+}
+
 test "the error doesn't depend on how strong either stack is, or on the units of time" {
   var rng = random.new(1)
   (before, after) = (noisy(dying(0.0), 0.01, edit rng), noisy(dying(truth), 0.01, edit rng))
@@ -142,7 +174,7 @@ test "stacks that a stretch doesn't move, or moves apart, say nothing of the cha
     Overlay { lag, reference: 1.0 + slope * F64(lag), current: 1.0 - slope * F64(lag) }
   })
 
-  expect error_of(overlay, 0.075, 0.0, each(0.9, 1.0)) == 1.0
+  expect error_of(overlay, 0.075, Trial { change: 0.0, quality: each(0.9, 1.0) }, []) == 1.0
 }
 
 // Returns the current stack for a change, with one draw of noise of this size.

@@ -2,7 +2,7 @@
 
 import ./coda { Coda }
 import ./problems { Problem }
-import ./scatter
+import ./scatter { Trial }
 import ./settings { Band }
 import ./stacks { Stack }
 
@@ -187,7 +187,7 @@ fn judge(
   max_change: F64,
   min_quality: F64,
 ) -> Measurement {
-  best = best_match(coda, reference, current, max_change)
+  (best, rivals) = best_match(coda, reference, current, max_change)
   if not best.quality >= min_quality {
     :unmeasured(Unmeasured { reason: :poor_match, quality: best.quality })
   } else if not best.change.abs() < max_change
@@ -195,25 +195,28 @@ fn judge(
     :unmeasured(Unmeasured { reason: :at_search_limit, quality: best.quality })
   } else {
     overlay = coda.overlay(reference, current, best.change)
-    error = scatter.error_of(overlay, band_share, best.change, best.quality)
+    error = scatter.error_of(overlay, band_share, best, rivals)
     :measured(Match { change: best.change, quality: best.quality, error })
   }
 }
 
-// A stretch that was tried, and how well it matched.
-data Trial { change: F64, quality: F64 }
-
 // Returns the best stretch, which is a limit itself unless one inside the range beats both limits.
-fn best_match(coda: Coda, reference: [F64], current: [F64], max_change: F64) -> Trial {
+// It comes with the range's other peaks.
+fn best_match(
+  coda: Coda,
+  reference: [F64],
+  current: [F64],
+  max_change: F64,
+) -> (Trial, List<Trial>) {
   slowest = match_at(coda, reference, current, -max_change)
   fastest = match_at(coda, reference, current, max_change)
   peak = best_peak(coda, reference, current, -max_change, max_change)
   inside = match_at(coda, reference, current, peak.change)
   if not peak.is_at_end and inside.quality > slowest.quality and inside.quality > fastest.quality {
-    return inside
+    return (inside, peak.rivals)
   }
 
-  if slowest.quality > fastest.quality { slowest } else { fastest }
+  (if slowest.quality > fastest.quality { slowest } else { fastest }, peak.rivals)
 }
 
 fn match_at(coda: Coda, reference: [F64], current: [F64], change: F64) -> Trial {
@@ -244,8 +247,9 @@ fn is_matched_beyond(
   ].any(change => not quality > coda.quality(reference, current, change))
 }
 
-// The top of a peak in quality. It's at an end of its range if that's the nearest step.
-data Peak { change: F64, is_at_end: Bool }
+// The top of a peak in quality. It's at an end of its range if that's the nearest step. Its rivals
+// are the tops of the range's other peaks.
+data Peak { change: F64, is_at_end: Bool, rivals: List<Trial> }
 
 // The fewest stretches that are tried on each side of a range's middle.
 const min_steps = 50
@@ -262,18 +266,26 @@ fn best_peak(coda: Coda, reference: [F64], current: [F64], low: F64, high: F64) 
   // A step can miss a peak's top by 2% in quality, and in a narrow band the next peak is nearly as
   // high. So the peaks are compared by their tops.
   peaks = peaks_of(qualities)
-  tops = peaks.map(peak => middle + radius * (top_of(qualities, peak) / F64(steps) - 1.0))
-  best = tops.find_max_by(top => coda.quality(reference, current, top))
-    else panic("the highest quality is a peak")
+  tops = peaks.map(peak => {
+    match_at(
+      coda,
+      reference,
+      current,
+      middle + radius * (top_of(qualities, peak) / F64(steps) - 1.0),
+    )
+  })
+
+  best = tops.find_max_by(top => top.quality) else panic("the highest quality is a peak")
 
   // A lopsided peak isn't quite a parabola, so its top is found again from closer points. They stay
   // in the range, since the stacks may end with it.
   fine_step = radius / F64(8 * steps)
-  rough = tops[best].clamp(low + fine_step, high - fine_step)
+  rough = tops[best].change.clamp(low + fine_step, high - fine_step)
   nearby = [-fine_step, 0.0, fine_step].map(move => coda.quality(reference, current, rough + move))
   Peak {
     change: rough + (top_of(nearby, 1) - 1.0) * fine_step,
     is_at_end: peaks[best] == 0 or peaks[best] == 2 * steps,
+    rivals: tops[..best] + tops[best + 1..],
   }
 }
 

@@ -4,6 +4,7 @@ A library for C that measures tiny changes in seismic wave speed (dv/v) from bac
 It cuts each station's day into windows, rejects those with a gap, a large earthquake or a dead sensor,
 and whitens the rest. For each pair of stations, it averages the correlations of the windows that are quiet
 at both, which gives a *stack*. Then it finds the stretch of that stack that best matches a reference.
+Each change has an error, and a day's changes are summed up in a figure for the network and each station.
 Fetching data, saving references and raising warnings are the caller's jobs.
 
 ## Build it and try it
@@ -14,12 +15,20 @@ Fetching data, saving references and raising warnings are the caller's jobs.
 hosts/c/batch.c is a whole batch job, on a made-up volcano. To use your own data, replace its `fetch`.
 These are some of the lines that it prints:
 
-    day,pair,offered,used,gap,earthquake,flat,change_percent,quality,status
-    4,0-1,48,46,2,0,0,-0.051,1.00,measured
-    5,0-1,48,47,0,1,0,-0.102,1.00,measured
-    6,0-1,48,0,48,0,0,,,no_windows
-    7,0-1,48,48,0,0,0,,0.97,at_search_limit
-    8,0-2,48,48,0,0,0,,0.09,poor_match
+    day,pair,offered,used,gap,earthquake,flat,change_percent,quality,status,error_percent
+    4,0-1,48,46,2,0,0,-0.051,1.00,measured,0.0056
+    5,0-1,48,47,0,1,0,-0.102,1.00,measured,0.0069
+    6,0-1,48,0,48,0,0,,,no_windows,
+    7,0-1,48,48,0,0,0,,0.97,at_search_limit,
+    8,0-2,48,48,0,0,0,,0.09,poor_match,
+
+After a blank line, a second table has each day's figures:
+
+    day,figure,offered,measured,no_windows,poor_match,at_search_limit,too_uncertain,change_percent,error_percent,status
+    4,network,3,3,0,0,0,0,-0.050,0.0038,measured
+    4,station 0,2,2,0,0,0,0,-0.049,0.0044,measured
+    6,network,3,1,2,0,0,0,,,too_few_pairs
+    7,network,3,0,0,0,3,0,,,at_search_limit
 
 ## The calls
 out/rumble.h describes every type and field.
@@ -30,7 +39,8 @@ out/rumble.h describes every type and field.
 | `rumble_Day_add_station` | Takes one station's `float` samples, its gaps, and any `ceiling` or `floor`. The buffer can then be used again. |
 | `rumble_Day_correlate` | Returns a pair's stack, with its counts of windows. A stack is plain data that you can save. |
 | `rumble_combine` | Averages a pair's stacks from several days, as for a reference. |
-| `rumble_measure` | Returns a speed change and its quality, or why it's unmeasured. +0.001 means 0.1% faster. |
+| `rumble_measure` | Returns a speed change with its quality and error, or why it's unmeasured. +0.001 means 0.1% faster. |
+| `rumble_summarize` | Takes the pairs' results, and returns a figure for the network and one for each station. |
 | `rumble_Problem_message` | Says in words why a call was refused. |
 
 - All of a day's stations have to start at the same moment, and have the same number of samples.
@@ -45,15 +55,57 @@ out/rumble.h describes every type and field.
 - A floor is in the samples' units, and has to be finite, above 0 and below any ceiling. Put it above all
   of a dead sensor's flicker, since one swing over it makes a window count as alive. Keep it well under
   the quietest real noise, or calm windows are lost, and shaking is left as the background.
-- Start a `rumble_Recording` from an initializer or from zeros, so that what you leave out is unset.
+- Start a `rumble_Recording` or a `rumble_Search` from an initializer or from zeros, so that what you
+  leave out is unset.
 - Compare a coda of many cycles. A short one can match by chance, or a whole cycle off.
-- Free each Day with `rumble_drop_Day`, and each returned stack with `rumble_drop_Stack`.
+- Free each Day with `rumble_drop_Day`, each returned stack with `rumble_drop_Stack`, and each summary
+  with `rumble_drop_Summary`.
 - Several threads may correlate one Day at once, but not while a station is being added. Leave each
   call about 1.1 MB of stack.
 
 A day of 30 stations at 100 Hz, with all 435 pairs measured from 0.5 to 2 Hz, takes about 10 s on
 four cores. About 8 s of that is `rumble_measure`, which uses one core and may be called from several
 threads. Each station then holds about 3 MB.
+
+## Errors
+A change's `error` is one standard deviation, as a fraction like the change. It comes from the two stacks
+and the search alone, and covers the noise in both. It grows if another peak inside the search, a cycle
+off, matches nearly as well. It's never below one part in a million.
+
+Give a search a `max_error`, and a change with a larger error is unmeasured as `too_uncertain`, unless
+another reason applies. A `max_error` has to be finite and above 0.
+
+An error takes whatever doesn't match as noise that's even over the band and the lags. It doesn't cover:
+- A wrong clock, or a noise source that has shifted. Either can move the waves while the rock is the same.
+- Noise that pairs share through a station. A figure takes its pairs as independent, so with many pairs
+  its error is too small. On the made-up volcano's 435 pairs, the network is off by three times its error.
+- Noise that days share through their reference, which doesn't average away from day to day.
+- Noise that's much louder at some lags or frequencies, or the same on both sides of zero, as it is in a
+  stack that you've made symmetric.
+- A change beyond the search limit that has matched a cycle off (see below).
+
+With even noise, the RMS of (change - truth) / error was from 0.67 to 1.5 in nearly all of some 200 trial
+settings, and usually within a tenth of 1. Errors are rougher where the stacks hardly tell the change:
+- With a coda near the shortest that's allowed, that RMS was from 0.6 to 1.45.
+- Where a peak a cycle off is nearly as good, it was from 0.55 to 1.9. Most results there are either
+  much closer than their error, or a whole cycle off. A wider band or an earlier coda avoids that.
+- Where most of the coda is only noise in both stacks, the usual error was up to 2.3 times the scatter.
+  End the coda where its signal dies away.
+
+## Figures
+`rumble_summarize` takes the number of stations, from 2 to 100,000, a least number of pairs, and a list of
+results with their station numbers, in any order. The network's figure is from all of them, and a
+station's is from the pairs that include it. Each counts its pairs, and then the first of these applies:
+1. It's `at_search_limit` if some pairs are, and they're at least as many as the measured ones. Otherwise
+   the pairs that changed least would speak for a volcano that changed a lot.
+2. It's `too_few_pairs` if fewer than the least number were measured.
+3. Its change is the mean of the n measured changes, each with a weight w of 1 / error². Its error is the
+   larger of √(1 / Σw) and √(Σw(change − mean)² / ((n − 1)Σw)), so pairs that disagree widen it, even past
+   the search's `max_error`. One pair alone keeps its own error.
+
+A list is refused if it has a station that's out of range or paired with itself, a pair that's there twice,
+a change beyond ±0.5, or an error that isn't finite and at least one part in a million. A million pairs
+take about 0.3 s.
 
 ## Changes beyond the search limit
 A large change can match a whole cycle off, and look like a small one. So before `rumble_measure`
@@ -98,9 +150,18 @@ These hold for every call that returns.
   the coda that the caller asked for. The arithmetic of a quality, that it reads no other lags, where
   short stacks end the look, and that no other stretch matches better, inside the limits or beyond
   them, are only tested.
+- **Errors.** A pair's change has an error that's finite, at least one part in a million, and no more
+  than any `max_error`. All that a `max_error` does is to turn the changes with larger errors into
+  `too_uncertain`, with their quality. That an error is the right size is only tested.
+- **Figures.** The network's figure is from every pair, and a station's from just those that include it.
+  Each pair is counted once, as measured or under its reason, and the counts add up to the number offered.
+  A figure is unmeasured exactly by the first two rules above. Otherwise its change and error are worked
+  out from the measured pairs alone, and its change lies between their smallest and largest. The
+  arithmetic of that mean and its error is only tested.
 - **Refusals.** A station is accepted exactly when its length, gaps, ceiling and floor are right. Valid
   stacks that are alike are combined, unless their counts overflow, and are measured by any sensible
   search whose coda they reach. Telling whether stacks are valid, alike and long enough is only tested.
+  A list of results is summarized exactly when the two numbers and every pair are as Figures asks.
 
 ## What's only tested
 - The transforms, against their definitions. Whole stacks, against a plain version in src/plain.tests,
@@ -117,8 +178,12 @@ These hold for every call that returns.
     been run on field data.
 - That a good match is measured exactly when no stretch beyond the limit matches as well. That's tried
   against a plain search, to 1e-8 in quality.
+- That the real scatter is within a factor of 1.5 of the error, with noise in one stack or both. That's
+  tried for codas that are long, short or mostly dead, for matches that skip cycles, and on the made-up
+  volcano's 435 pairs.
+- A figure's change and error, against the plain formulas, and that the list's order only rounds them.
 - That good settings are accepted, and bad ones are refused, and which `rumble_Problem` a refusal gets.
-- The C side, with threads, and at the size above.
+- The C side, with threads, and at the sizes above.
 
 Indexes and sums that aren't proved safe are checked at run time. If such a check fails, or memory
 runs out, the process aborts, unless the call is inside `rumble_TRY`.

@@ -84,7 +84,7 @@ An error takes whatever doesn't match as noise that's even over the band and the
   stack that you've made symmetric.
 - A change beyond the search limit that has matched a cycle off (see below).
 
-With even noise, the RMS of (change - truth) / error was from 0.67 to 1.5 in nearly all of some 200 trial
+With even noise, the RMS of (change - truth) / error was from 0.67 to 1.5 in all but 5 of 111 trial
 settings, and usually within a tenth of 1. Errors are rougher where the stacks hardly tell the change:
 - With a coda near the shortest that's allowed, that RMS was from 0.6 to 1.45.
 - Where a peak a cycle off is nearly as good, it was from 0.55 to 1.9. Most results there are either

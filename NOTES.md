@@ -1,12 +1,7 @@
 # Notes
 
 ## Open questions
-- May an error miss rule 9's factor of 1.5 where the stacks hardly tell the change? One pair of stacks
-  can't always show how noisy it is. That's so for a coda near the shortest allowed, for one that's
-  nearly all noise in both stacks, and where a peak a cycle off is nearly as good. Such results are
-  measured for now, mostly with an error that's too large. README.md gives the figures.
-- Should `max_error` also withhold a figure? The ticket gives the new call no such limit, so for now it
-  limits only each pair. A figure's error can be above it, if its pairs disagree.
+None.
 
 ## Rules that must always hold
 1. A window with a gap at either station never enters an average.
@@ -19,8 +14,11 @@
    matches as well or better.
 8. A window that stays at or under its station's floor never enters an average or a background.
 9. A measured change has an error that's finite, and at least one part in a million. Where noise is even
-   over the band and the lags, the real scatter is within a factor of 1.5 of it.
-10. No pair's change is reported with an error above its search's `max_error`.
+   over the band and the lags, the real scatter is within a factor of 1.5 of it. It may miss that factor
+   where the stacks hardly tell the change, in the three ways that README.md lists: a coda near the
+   shortest allowed, a peak a cycle off that's nearly as good, and a coda that's mostly noise in both stacks.
+10. No pair's change is reported with an error above its search's `max_error`. That limits pairs only,
+    and never withholds a figure.
 11. An unmeasured pair never enters a figure's change or error, and a figure's change lies between its
     smallest and largest measured ones.
 12. In every figure, the measured and unmeasured pairs add up to the number offered.

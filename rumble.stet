@@ -12,7 +12,8 @@ import ./src/stretch
 import ./src/tally { Tally }
 import ./src/windows { Reason, Recording, Window }
 
-// One day at a network of stations, which all start at the same moment and share a sample rate.
+// One day at a network of stations, which share a sample rate. Each starts at the same time by its
+// own clock.
 pub type Day { analyzer: Analyzer, stations: List<List<Window>> }
   claim every station in @stations { station.size == @analyzer.layout.window_count() }
 

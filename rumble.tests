@@ -2,7 +2,7 @@ import random
 
 import ./src/plain
 import ./src/settings { Band }
-import ./src/synthetic { add_tone, noise, small, window_size }
+import ./src/synthetic { add_tone, noise, small, surf, window_size }
 import ./src/tally { Rejected }
 import ./src/windows { Gap }
 
@@ -238,4 +238,87 @@ test "combining two days gives the average of one long day" {
   ])
   expect combined.windows == whole.windows and combined.values.size == whole.values.size
   for i, x in combined.values { expect x.is_near(whole.values[i], 1e-12) }
+}
+
+const long_lags = Settings { ..ten_hz, max_lag_seconds: 80.0 }
+
+// Return a day of the same surf, which reaches B 3 s after A, by a clock that's this far ahead.
+fn at_a(seconds_ahead: F64) -> List<F32> { surf(48 * half_hour, 10.0 * seconds_ahead) }
+fn at_b(seconds_ahead: F64) -> List<F32> { at_a(3.0 + seconds_ahead) }
+
+fn with_clocks(first: [F32], first_error: F64, second: [F32], second_error: F64) -> Stack {
+  correlate_two(
+    Recording { samples: first, clock_error_seconds: first_error },
+    Recording { samples: second, clock_error_seconds: second_error },
+    long_lags,
+  )
+}
+
+fn with_no_clocks(first: [F32], second: [F32]) -> Stack {
+  correlate_two(Recording { samples: first }, Recording { samples: second }, long_lags)
+}
+
+fn Stack.peaks_at(self, lag_seconds: F64, over: F64 = 0.0) -> Bool {
+  peak = @values.find_max_by(x => x) else return false
+  (F64(peak - @values.size / 2) * @lag_step_seconds).is_near(lag_seconds, 1e-9)
+    and @values[peak] > over
+}
+
+test "a clock that's half a second ahead is corrected, and the wrong sign doubles it" {
+  (a, b) = (at_a(0.0), at_b(0.5))
+  expect with_no_clocks(a, at_b(0.0)).peaks_at(3.0, over: 0.99)
+  expect with_no_clocks(a, b).peaks_at(3.5)
+  expect with_clocks(a, 0.0, b, 0.5).peaks_at(3.0, over: 0.99)
+  expect with_clocks(b, 0.5, a, 0.0).peaks_at(-3.0, over: 0.99)
+  expect with_clocks(a, 0.0, b, -0.5).peaks_at(4.0)
+}
+
+test "a clock that's 18 s behind is corrected, and loses the day's first window" {
+  (a, b) = (at_a(0.0), at_b(-18.0))
+  expect with_no_clocks(a, b).peaks_at(-15.0)
+  stack = with_clocks(a, 0.0, b, -18.0)
+  expect stack.peaks_at(3.0, over: 0.99)
+  expect stack.windows == Tally { offered: 48, used: 47, rejected: Rejected { gap: 1 } }
+}
+
+test "a clock error of 0 changes nothing" {
+  (a, b, zero) = (at_a(0.0), at_b(0.0), each(0.0, -0.0))
+  (given, without) = (with_clocks(a, zero, b, zero), with_no_clocks(a, b))
+  expect given == without and given.values.map(x => x.bits()) == without.values.map(x => x.bits())
+}
+
+test "a station with a bad clock error gets no number" {
+  var day = Day.new(long_lags, 48 * half_hour)
+  samples = at_a(0.0)
+  for clock_error_seconds in [F64.nan(), F64.infinity(), -F64.infinity(), 3600.5, -3601.0] {
+    expect day.add_station(Recording { samples, clock_error_seconds }) fails :bad_clock_error
+  }
+
+  both = Recording { samples, floor: -1.0, clock_error_seconds: F64.nan() }
+  expect day.add_station(both) fails :bad_floor
+  expect day.add_station(Recording { samples, clock_error_seconds: 3600.0 }) == 0
+  expect day.add_station(Recording { samples, clock_error_seconds: -3600.0 }) == 1
+  expect day.correlate(0, 1).windows
+    == Tally { offered: 48, used: 44, rejected: Rejected { gap: 4 } }
+}
+
+test "a clock that's out by whole samples gives exactly a right clock's stack, on a spoiled day" (
+  at_first: [Mishap; 3],
+  at_second: [Mishap; 3],
+  ahead: i16,
+) {
+  ((a, a_gaps), (b, b_gaps)) = (spoiled(1, at_first), spoiled(2, at_second))
+  first = Recording { samples: a, gaps: a_gaps }
+
+  // What B records outside the true day is loud, and what it misses of that day is a gap.
+  lead = Int(ahead) % day_size
+  samples = List.filled_by(day_size, i => b.get(i - lead) else F32(1e6 * F64(i).sin()))
+  gaps = b_gaps.filter_map(gap => {
+    (start, end) = (max(gap.first + lead, 0), min(gap.first + gap.count + lead, day_size))
+    if start < end { some(Gap { first: start, count: end - start }) } else { none }
+  })
+
+  missed = Gap { first: if lead > 0 { day_size - lead } else { 0 }, count: lead.abs() }
+  expect correlate_two(first, Recording { samples, gaps, clock_error_seconds: F64(lead) / 4.0 })
+    == correlate_two(first, Recording { samples: b, gaps: b_gaps + [missed] })
 }

@@ -28,6 +28,7 @@ pub table Problem    | words: Str {
   repeated_pair      | "a pair is listed twice, in one order or the other"
   bad_change         | "a measured change must be from -0.5 to 0.5"
   bad_error          | "a measured change's error must be finite, and at least 0.000001"
+  bad_clock_error    | "clock_error_seconds must be finite, and from -3,600 to 3,600"
 }
 
 // Returns the problem in words. There's nothing to free, and no zero byte at the end.

@@ -22,6 +22,20 @@ pub fn noise(seed: Int, size: Size) -> List<F32> {
   List.filled_by(size, _ => F32(rng.normal()))
 }
 
+// Returns steady noise that fades above a fifth of the sample rate, as it's heard `delay` samples
+// late. That may have a fraction, since the noise is a sum of smooth bumps.
+pub fn surf(size: Size, delay: F64) -> List<F32> {
+  margin = 40_000
+  heights = noise(99, size + 2 * margin)
+  whole = delay.floor().to_int(10 - margin, margin - 10) else panic("the delay is in the margin")
+  bump = List.filled_by(19, k => (-((F64(k - 9) - (delay - F64(whole))) / 2.0).powi(2)).exp())
+  List.filled_by(size, i => {
+    var sum = 0.0
+    for k, weight in bump { sum += weight * F64(heights[margin + i - whole - (k - 9)]) }
+    F32(sum)
+  })
+}
+
 // Adds a steady tone, at the sample rate of `small`.
 pub fn add_tone(edit samples: [F32], hz: F64, amplitude: F64) {
   for i in 0..samples.size {

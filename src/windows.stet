@@ -2,12 +2,14 @@
 
 import parallel
 
+import ./clock
 import ./fft { Complex }
 import ./loudness { Loudness, median, stays_under }
 import ./problems { Problem }
+import ./settings { Layout }
 import ./spectra { Analyzer }
 
-// A run of samples that weren't recorded, counted from 0 at the start of the day.
+// A run of samples that weren't recorded, counted from the station's own sample 0.
 pub data Gap { first: Int, count: Int }
 
 // One station's day. The library keeps no pointer into it.
@@ -22,6 +24,9 @@ pub data Recording {
   // A window with no swing above this, in the samples' units and once its offset and drift are
   // taken out, is flat. Without one, a dead sensor that flickers or drifts passes as alive.
   floor: F64? = none,
+  // How far the station's clock is ahead of true time all day, or negative if it's behind. Sample i
+  // was really recorded at i / sample_rate - clock_error_seconds. It's at most 3,600 either way.
+  clock_error_seconds: F64 = 0.0,
 }
 
 // A flat window is a dead sensor's. It has the same value throughout, or no swing above the floor.
@@ -39,7 +44,14 @@ type Finding = candidate(Candidate) | rejected(Reason)
 // The highest peaks that aren't earthquakes.
 data Thresholds { ceiling: F64, raw: F64, in_band: F64 }
 
-// Whether any sample from `start` up to `end` is marked as a gap, or isn't a number.
+// The sample that was recorded nearest to the day's true start, or as far as a day from sample 0.
+spec fn true_start(layout: Layout, recording: Recording) -> Int {
+  nearest = (recording.clock_error_seconds * layout.settings.sample_rate).round()
+  nearest.to_int_clamped(-layout.day_size, layout.day_size)
+}
+
+// Whether any sample from `start` up to `end` is marked as a gap, isn't a number, or is outside the
+// recording.
 pub spec fn is_broken(recording: Recording, start: Int, end: Int) -> Bool {
   any at in start..end { is_missing(recording, at) }
 }
@@ -97,6 +109,7 @@ spec fn is_calm(analyzer: Analyzer, samples: [F32], findings: [Finding], ceiling
 // Returns each of the day's windows, with its whitened spectrum if it's quiet.
 pub fn screen(analyzer: Analyzer, recording: Recording) -> List<Window> fails Problem {
   spec size = analyzer.layout.window_size
+  spec first = true_start(analyzer.layout, recording)
 
   claim succeeds
     == (recording.samples.size == analyzer.layout.day_size
@@ -104,13 +117,14 @@ pub fn screen(analyzer: Analyzer, recording: Recording) -> List<Window> fails Pr
         gap => 0 <= gap.first <= gap.first + gap.count <= recording.samples.size
       )
       and (recording.ceiling else 1.0) > 0.0
-      and is_floor_sensible(recording))
+      and is_floor_sensible(recording)
+      and -3600.0 <= recording.clock_error_seconds <= 3600.0)
   claim if succeeds { result.size == recording.samples.size / size }
 
   // A window is rejected for a gap exactly when it has one.
   claim if succeeds {
     every i, window in result {
-      (window is :rejected(:gap)) == is_broken(recording, i * size, i * size + size)
+      (window is :rejected(:gap)) == is_broken(recording, first + i * size, first + i * size + size)
     }
   }
 
@@ -120,7 +134,7 @@ pub fn screen(analyzer: Analyzer, recording: Recording) -> List<Window> fails Pr
     every i, window in result {
       if window is not :rejected(:gap) {
         (window is :rejected(:flat))
-          == is_flat(recording.samples[i * size..i * size + size], recording.floor)
+          == is_flat(recording.samples[first + i * size..first + i * size + size], recording.floor)
       }
     }
   }
@@ -130,7 +144,7 @@ pub fn screen(analyzer: Analyzer, recording: Recording) -> List<Window> fails Pr
     findings = examine_all(analyzer, recording)
     every i, window in result {
       if window is :quiet(_) | :rejected(:earthquake) {
-        samples = recording.samples[i * size..i * size + size]
+        samples = recording.samples[first + i * size..first + i * size + size]
         (window is :quiet(_))
           == (is_calm(analyzer, samples, findings, recording.ceiling else F64.infinity())
             and is_calm(analyzer, samples, findings, F64.infinity()))
@@ -144,7 +158,7 @@ pub fn screen(analyzer: Analyzer, recording: Recording) -> List<Window> fails Pr
       (examine_all(analyzer, recording), analyzer.layout.settings.window_seconds)
     findings.size == result.size and every i, finding in findings {
       if finding is :candidate(candidate) {
-        motion = spectra.detrended(recording.samples[i * size..i * size + size])
+        motion = spectra.detrended(recording.samples[first + i * size..first + i * size + size])
         envelope = analyzer.envelope_in_band(analyzer.spectrum(motion))
         result[i] is :quiet(_) | :rejected(:earthquake)
           and identical(candidate.raw, Loudness.of(motion, seconds))
@@ -159,7 +173,7 @@ pub fn screen(analyzer: Analyzer, recording: Recording) -> List<Window> fails Pr
   claim if succeeds {
     every i, window in result {
       if window is :quiet(spectrum) {
-        motion = spectra.detrended(recording.samples[i * size..i * size + size])
+        motion = spectra.detrended(recording.samples[first + i * size..first + i * size + size])
         identical(spectrum, analyzer.whitened(analyzer.spectrum(motion)))
       }
     }
@@ -175,6 +189,8 @@ pub fn screen(analyzer: Analyzer, recording: Recording) -> List<Window> fails Pr
     fail :bad_floor
   }
 
+  if not recording.clock_error_seconds.abs() <= clock.max_error_seconds { fail :bad_clock_error }
+
   // A window has to pass against two backgrounds. Shaking that's over the ceiling can raise the
   // whole day's, and leaving it out can leave little but a tremor that's under the ceiling.
   (findings, ratio) = (examine_all(analyzer, recording), analyzer.layout.settings.quake_ratio)
@@ -184,7 +200,7 @@ pub fn screen(analyzer: Analyzer, recording: Recording) -> List<Window> fails Pr
   // Comparing a window's two peaks is the same as comparing each of its swings.
   prove every i, finding in findings {
     if finding is :candidate(window) {
-      samples = recording.samples[i * size..i * size + size]
+      samples = recording.samples[first + i * size..first + i * size + size]
       is_quiet(window, whole_day) == is_calm(analyzer, samples, findings, whole_day.ceiling)
         and is_quiet(window, under_ceiling)
           == is_calm(analyzer, samples, findings, under_ceiling.ceiling)
@@ -204,7 +220,8 @@ fn examine_all(analyzer: Analyzer, recording: Recording) -> List<Finding> {
 
 fn examine(analyzer: Analyzer, recording: Recording, index: Int) -> Finding {
   size = analyzer.layout.window_size
-  (start, end) = (index * size, index * size + size)
+  start = clock.whole_samples(analyzer.layout, recording.clock_error_seconds) + index * size
+  end = start + size
   if has_gap(recording, start, end) { return :rejected(:gap) }
 
   samples = recording.samples[start..end]
@@ -221,8 +238,11 @@ fn examine(analyzer: Analyzer, recording: Recording, index: Int) -> Finding {
 }
 
 fn has_gap(recording: Recording, start: Int, end: Int) -> Bool {
-  require 0 <= start < end <= recording.samples.size
+  require start < end
   claim result == is_broken(recording, start, end)
+
+  // A wrong clock leaves one end of the day unrecorded.
+  if start < 0 or end > recording.samples.size { return true }
 
   for gap in recording.gaps {
     first_shared = max(gap.first, start)

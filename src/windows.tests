@@ -1,4 +1,4 @@
-import ./settings { Layout, Settings }
+import ./settings { Band, Settings }
 import ./synthetic { add_burst, add_tone, noise, small, window_size }
 
 const day_size = 5 * window_size
@@ -355,4 +355,68 @@ test "the background is the day's median level, and the lower of two" {
   expect verdicts(Recording { samples })[2] == 'q'
   samples[tone_zero] = F32(10.1 * background)
   expect verdicts(Recording { samples })[2] == 'e'
+}
+
+// Returns the verdicts for a clock that's this many samples ahead.
+fn when_ahead(lead: F64, samples: [F32], gaps: [Gap] = []) -> Text {
+  verdicts(Recording { samples, gaps, clock_error_seconds: lead / small.sample_rate })
+}
+
+test "a window that a wrong clock takes outside the recording is a gap" {
+  (lead, expected) = each(
+    (0.49, "qqqqq"),
+    (-0.49, "qqqqq"),
+    (0.5, "qqqqg"),
+    (-0.5, "gqqqq"),
+    (512.0, "qqqqg"),
+    (-512.0, "gqqqq"),
+    (513.0, "qqqgg"),
+    (-513.0, "ggqqq"),
+    (2048.0, "qgggg"),
+    (-2048.0, "ggggq"),
+    (14_400.0, "ggggg"),
+    (-14_400.0, "ggggg"),
+  )
+  expect when_ahead(lead, noise(1, day_size)) == expected
+}
+
+test "a clock that's ahead can use the samples after the last whole window" {
+  samples = noise(1, day_size + 20)
+  expect when_ahead(20.0, samples) == "qqqqq" and when_ahead(21.0, samples) == "qqqqg"
+}
+
+test "a gap or a spike is in the window of its true time" {
+  (lead, at, expected) =
+    each((8.0, 519, "xqqqg"), (8.0, 520, "qxqqg"), (-8.0, 1015, "gxqqq"), (-8.0, 1016, "gqxqq"))
+  var samples = noise(1, day_size)
+  expect when_ahead(lead, samples, [Gap { first: at, count: 1 }]) == expected.replace("x", "g")
+  samples[at] = F32.nan()
+  expect when_ahead(lead, samples) == expected.replace("x", "g")
+  samples[at] = 20.0
+  expect when_ahead(lead, samples) == expected.replace("x", "e")
+}
+
+test "a clock error of more samples than can be counted leaves only gaps" {
+  rate = each(1e18, 1e306)
+  settings = Settings {
+    sample_rate: rate,
+    window_seconds: F64(window_size) / rate,
+    band: Band { low_hz: 0.1 * rate, high_hz: 0.25 * rate },
+    max_lag_seconds: 64.0 / rate,
+    quake_ratio: 10.0,
+  }
+
+  recording = Recording { samples: noise(1, day_size), clock_error_seconds: each(3600.0, -3600.0) }
+  windows = screen(Analyzer.new(Layout.new(settings, day_size)), recording)
+  expect windows.map(letter).join("") == "ggggg"
+}
+
+test "the older refusals come before a bad clock error" {
+  samples = noise(1, day_size)
+  bad = Recording { samples, clock_error_seconds: each(F64.nan(), 3600.5) }
+  expect verdicts(bad) fails :bad_clock_error
+  expect verdicts(Recording { ..bad, gaps: [Gap { first: -1, count: 1 }] }) fails :bad_gap
+  expect verdicts(Recording { ..bad, ceiling: 0.0 }) fails :bad_ceiling
+  expect verdicts(Recording { ..bad, floor: -1.0 }) fails :bad_floor
+  expect screen(Analyzer.new(Layout.new(small, day_size + 1)), bad) fails :wrong_sample_count
 }

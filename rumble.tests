@@ -264,6 +264,11 @@ fn Stack.peaks_at(self, lag_seconds: F64, over: F64 = 0.0) -> Bool {
     and @values[peak] > over
 }
 
+fn Stack.distance_from(self, other: Stack) -> F64 {
+  differences = List.filled_by(other.values.size, i => (@values[i] - other.values[i]).abs())
+  differences.max_by(x => x) else panic("the stacks have values")
+}
+
 test "a clock that's half a second ahead is corrected, and the wrong sign doubles it" {
   (a, b) = (at_a(0.0), at_b(0.5))
   expect with_no_clocks(a, at_b(0.0)).peaks_at(3.0, over: 0.99)
@@ -279,6 +284,19 @@ test "a clock that's 18 s behind is corrected, and loses the day's first window"
   stack = with_clocks(a, 0.0, b, -18.0)
   expect stack.peaks_at(3.0, over: 0.99)
   expect stack.windows == Tally { offered: 48, used: 47, rejected: Rejected { gap: 1 } }
+}
+
+test "a clock error of under a sample counts" {
+  (a, b) = (at_a(0.0), at_b(0.03))
+  right = with_no_clocks(a, at_b(0.0))
+  expect with_no_clocks(a, b).distance_from(right) > 0.1
+  expect with_clocks(a, 0.0, b, 0.03).distance_from(right) < 0.01
+}
+
+test "each station has its own clock error" {
+  stack = with_clocks(at_a(-0.25), -0.25, at_b(600.07), 600.07)
+  expect stack.distance_from(with_no_clocks(at_a(0.0), at_b(0.0))) < 0.01
+  expect stack.windows == Tally { offered: 48, used: 46, rejected: Rejected { gap: 2 } }
 }
 
 test "a clock error of 0 changes nothing" {
@@ -321,4 +339,30 @@ test "a clock that's out by whole samples gives exactly a right clock's stack, o
   missed = Gap { first: if lead > 0 { day_size - lead } else { 0 }, count: lead.abs() }
   expect correlate_two(first, Recording { samples, gaps, clock_error_seconds: F64(lead) / 4.0 })
     == correlate_two(first, Recording { samples: b, gaps: b_gaps + [missed] })
+}
+
+test "a stack is the plain version's, whatever the clock errors" {
+  // These are in samples, and the second band reaches half of the sample rate.
+  leads = (each(0.0, -0.49, 1.3, -100.2), each(0.001, 0.51, -7.0, 31.8, 140.6))
+  (rate, low, high) = each((0.9, 0.031, 0.09), (100.0, 0.2, 0.5))
+  settings = Settings {
+    sample_rate: rate,
+    window_seconds: 100.0 / rate,
+    band: Band { low_hz: low * rate, high_hz: high * rate },
+    max_lag_seconds: 28.5 / rate,
+    quake_ratio: 10.0,
+  }
+
+  (a, b) = (noise(1, 530), noise(2, 530))
+  errors = (leads.0 / rate, leads.1 / rate)
+  stack = correlate_two(
+    Recording { samples: a, clock_error_seconds: errors.0 },
+    Recording { samples: b, clock_error_seconds: errors.1 },
+    settings,
+  )
+  side = stack.values.size / 2
+  lags = List.filled_by(2 * side + 1, i => F64(i - side) * stack.lag_step_seconds)
+  for i, expected in plain.average(settings, a, b, lags, errors) {
+    expect stack.values[i].is_near(expected, 1e-9)
+  }
 }

@@ -9,6 +9,11 @@ pub fn Complex.scaled(self, factor: F64) -> Complex {
   Complex { re: @re * factor, im: @im * factor }
 }
 
+pub fn Complex.rotated(self, radians: F64) -> Complex {
+  (cos, sin) = (radians.cos(), radians.sin())
+  Complex { re: @re * cos - @im * sin, im: @re * sin + @im * cos }
+}
+
 pub fn Complex.magnitude(self) -> F64 { (@re * @re + @im * @im).sqrt() }
 
 // Returns the smallest power of two that's at least `n`.

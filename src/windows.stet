@@ -2,7 +2,7 @@
 
 import parallel
 
-import ./clock
+import ./clock { Lead }
 import ./fft { Complex }
 import ./loudness { Loudness, median, stays_under }
 import ./problems { Problem }
@@ -169,12 +169,15 @@ pub fn screen(analyzer: Analyzer, recording: Recording) -> List<Window> fails Pr
     }
   }
 
-  // A quiet window has its own spectrum.
+  // A quiet window has its own spectrum, moved by the part of the clock error that cutting it at
+  // the nearest sample left.
   claim if succeeds {
+    exact = recording.clock_error_seconds * analyzer.layout.settings.sample_rate
     every i, window in result {
       if window is :quiet(spectrum) {
         motion = spectra.detrended(recording.samples[first + i * size..first + i * size + size])
-        identical(spectrum, analyzer.whitened(analyzer.spectrum(motion)))
+        own = analyzer.whitened(analyzer.spectrum(motion))
+        identical(spectrum, clock.advanced(analyzer.layout, own, exact - exact.round()))
       }
     }
   }
@@ -220,8 +223,8 @@ fn examine_all(analyzer: Analyzer, recording: Recording) -> List<Finding> {
 
 fn examine(analyzer: Analyzer, recording: Recording, index: Int) -> Finding {
   size = analyzer.layout.window_size
-  start = clock.whole_samples(analyzer.layout, recording.clock_error_seconds) + index * size
-  end = start + size
+  lead = Lead.new(analyzer.layout, recording.clock_error_seconds)
+  (start, end) = (lead.whole + index * size, lead.whole + index * size + size)
   if has_gap(recording, start, end) { return :rejected(:gap) }
 
   samples = recording.samples[start..end]
@@ -234,7 +237,8 @@ fn examine(analyzer: Analyzer, recording: Recording, index: Int) -> Finding {
 
   spectrum = analyzer.spectrum(motion)
   in_band = Loudness.of_envelope(analyzer.envelope_in_band(spectrum), seconds)
-  :candidate(Candidate { raw, in_band, spectrum: analyzer.whitened(spectrum) })
+  on_time = clock.advanced(analyzer.layout, analyzer.whitened(spectrum), lead.fraction)
+  :candidate(Candidate { raw, in_band, spectrum: on_time })
 }
 
 fn has_gap(recording: Recording, start: Int, end: Int) -> Bool {

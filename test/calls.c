@@ -12,7 +12,8 @@
 
 // A caller may have logged or stored these.
 _Static_assert(rumble_Problem_bad_ceiling == 9 && rumble_Problem_coda_out_of_reach == 18 &&
-               rumble_Problem_bad_floor == 19, "the problems keep their numbers");
+               rumble_Problem_bad_floor == 19 && rumble_Problem_bad_error == 26,
+               "the problems keep their numbers");
 _Static_assert(rumble_Doubt_no_windows == 0 && rumble_Doubt_poor_match == 1 && rumble_Doubt_at_search_limit == 2 &&
                rumble_Doubt_too_uncertain == 3, "the reasons keep their numbers");
 
@@ -254,6 +255,11 @@ static void test_mistakes_are_refused_without_a_crash(void) {
   rumble_IntOrProblem refused = rumble_Day_add_station(&day, &zero_floor);
   EXPECT(refused.kind == rumble_IntOrProblem_failed && refused.failed == rumble_Problem_bad_floor);
   EXPECT(memcmp(rumble_Problem_message(refused.failed).data, "a floor must", 12) == 0);
+
+  rumble_Recording no_time = {.samples = {samples, SAMPLES}, .clock_error_seconds = NAN};
+  refused = rumble_Day_add_station(&day, &no_time);
+  EXPECT(refused.kind == rumble_IntOrProblem_failed && refused.failed == rumble_Problem_bad_clock_error);
+  EXPECT(memcmp(rumble_Problem_message(refused.failed).data, "clock_error_seconds must", 24) == 0);
 
   rumble_StackOrProblem none = rumble_combine((rumble_StackSlice){NULL, 0});
   EXPECT(none.kind == rumble_StackOrProblem_failed && none.failed == rumble_Problem_no_stacks);

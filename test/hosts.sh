@@ -15,3 +15,6 @@ awk -f test/batch.awk dist/batch.csv
 
 compile test/calls.c dist/calls
 dist/calls
+
+compile test/clocks.c dist/clocks
+dist/clocks

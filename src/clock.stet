@@ -16,8 +16,20 @@ pub data Lead {
 }
 
 pub fn Lead.new(layout: Layout, error_seconds: F64) -> Lead {
+  claim if error_seconds == 0.0 { result.whole == 0 and result.fraction == 0.0 }
+
+  // Cutting at the whole sample is at most half a sample off, and the fraction is the rest.
+  claim if (error_seconds * layout.settings.sample_rate).abs() <= min(F64(layout.day_size), 1e9) {
+    result.fraction.abs() <= 0.500001
+      and (F64(result.whole) + result.fraction - error_seconds * layout.settings.sample_rate).abs()
+        <= 1e-6
+  }
+
   exact = error_seconds * layout.settings.sample_rate
   nearest = exact.round()
+  prove if error_seconds == 0.0 { exact == 0.0 }
+  prove if error_seconds == 0.0 { nearest == 0.0 }
+  prove if error_seconds == 0.0 { exact - nearest == 0.0 }
 
   // At a high enough rate, this wouldn't fit in an Int. But a clock that's out by a day or more has
   // none of the day's samples, however much more it is.

@@ -43,6 +43,7 @@ pub type Layout {
   // A correlation has this many lags on each side of zero.
   pub readonly lag_count: Size,
 } where 1 <= window_size <= day_size
+  claim @settings.sample_rate.is_finite()
 
 pub fn Layout.new(settings: Settings, day_size: Int) -> Layout fails Problem {
   claim if succeeds {

@@ -182,6 +182,16 @@ pub fn screen(analyzer: Analyzer, recording: Recording) -> List<Window> fails Pr
     }
   }
 
+  // With no clock error, the windows start at sample 0, and their spectra aren't moved at all.
+  claim if succeeds and recording.clock_error_seconds == 0.0 {
+    first == 0 and every i, window in result {
+      if window is :quiet(spectrum) {
+        motion = spectra.detrended(recording.samples[i * size..i * size + size])
+        identical(spectrum, analyzer.whitened(analyzer.spectrum(motion)))
+      }
+    }
+  }
+
   day_size = analyzer.layout.day_size
   if recording.samples.size != day_size { fail :wrong_sample_count }
 
@@ -199,6 +209,29 @@ pub fn screen(analyzer: Analyzer, recording: Recording) -> List<Window> fails Pr
   (findings, ratio) = (examine_all(analyzer, recording), analyzer.layout.settings.quake_ratio)
   whole_day = thresholds_for(findings, ratio, F64.infinity())
   under_ceiling = thresholds_for(findings, ratio, recording.ceiling else F64.infinity())
+
+  spec lead = Lead.new(analyzer.layout, recording.clock_error_seconds)
+  prove lead.whole == first
+  prove if recording.clock_error_seconds == 0.0 { first == 0 and lead.fraction == 0.0 }
+  prove every i, finding in findings {
+    identical(finding, examine(analyzer, recording, first + i * size, lead.fraction))
+  }
+
+  prove every i, finding in findings {
+    if finding is not :rejected(:gap) { 0 <= first + i * size <= recording.samples.size - size }
+  }
+
+  prove every i, finding in findings {
+    if finding is :candidate(window) {
+      motion = spectra.detrended(recording.samples[first + i * size..first + i * size + size])
+      envelope = analyzer.envelope_in_band(analyzer.spectrum(motion))
+      identical(window.raw, Loudness.of(motion, analyzer.layout.settings.window_seconds))
+        and identical(
+          window.in_band,
+          Loudness.of_envelope(envelope, analyzer.layout.settings.window_seconds),
+        )
+    }
+  }
 
   // Comparing a window's two peaks is the same as comparing each of its swings.
   prove every i, finding in findings {
@@ -218,13 +251,30 @@ fn is_within(gap: Gap, day_size: Size) -> Bool {
 }
 
 fn examine_all(analyzer: Analyzer, recording: Recording) -> List<Finding> {
-  parallel.filled_by(analyzer.layout.window_count(), index => examine(analyzer, recording, index))
+  lead = Lead.new(analyzer.layout, recording.clock_error_seconds)
+  parallel.filled_by(analyzer.layout.window_count(), index => {
+    examine(analyzer, recording, lead.whole + index * analyzer.layout.window_size, lead.fraction)
+  })
 }
 
-fn examine(analyzer: Analyzer, recording: Recording, index: Int) -> Finding {
-  size = analyzer.layout.window_size
-  lead = Lead.new(analyzer.layout, recording.clock_error_seconds)
-  (start, end) = (lead.whole + index * size, lead.whole + index * size + size)
+// Examines the window whose true start is `fraction` of a sample after the sample `start`.
+fn examine(analyzer: Analyzer, recording: Recording, start: Int, fraction: F64) -> Finding {
+  spec size = analyzer.layout.window_size
+
+  claim if result is not :rejected(:gap) {
+    0 <= start <= recording.samples.size - size
+      and (result is :rejected(:flat))
+        == is_flat(recording.samples[start..start + size], recording.floor)
+  }
+
+  claim if result is :candidate(candidate) {
+    own = analyzer.whitened(
+      analyzer.spectrum(spectra.detrended(recording.samples[start..start + size]))
+    )
+    identical(candidate.spectrum, clock.advanced(analyzer.layout, own, fraction))
+  }
+
+  end = start + analyzer.layout.window_size
   if has_gap(recording, start, end) { return :rejected(:gap) }
 
   samples = recording.samples[start..end]
@@ -237,7 +287,7 @@ fn examine(analyzer: Analyzer, recording: Recording, index: Int) -> Finding {
 
   spectrum = analyzer.spectrum(motion)
   in_band = Loudness.of_envelope(analyzer.envelope_in_band(spectrum), seconds)
-  on_time = clock.advanced(analyzer.layout, analyzer.whitened(spectrum), lead.fraction)
+  on_time = clock.advanced(analyzer.layout, analyzer.whitened(spectrum), fraction)
   :candidate(Candidate { raw, in_band, spectrum: on_time })
 }
 

@@ -233,6 +233,11 @@ pub fn screen(analyzer: Analyzer, recording: Recording) -> List<Window> fails Pr
     }
   }
 
+  prove raw_levels(findings, whole_day.ceiling).size <= Size.max_items()
+    and raw_levels(findings, under_ceiling.ceiling).size <= Size.max_items()
+    and band_levels(findings, whole_day.ceiling).size <= Size.max_items()
+    and band_levels(findings, under_ceiling.ceiling).size <= Size.max_items()
+
   // Comparing a window's two peaks is the same as comparing each of its swings.
   prove every i, finding in findings {
     if finding is :candidate(window) {
@@ -313,6 +318,8 @@ fn has_gap(recording: Recording, start: Int, end: Int) -> Bool {
 // day would make an earthquake of everything else.
 fn thresholds_for(findings: [Finding], quake_ratio: F64, ceiling: F64) -> Thresholds {
   claim identical(result.ceiling, ceiling)
+  claim raw_levels(findings, ceiling).size <= Size.max_items()
+  claim band_levels(findings, ceiling).size <= Size.max_items()
   claim identical(result.raw, quake_ratio * median(raw_levels(findings, ceiling)))
   claim identical(result.in_band, quake_ratio * median(band_levels(findings, ceiling)))
 

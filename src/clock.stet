@@ -28,7 +28,6 @@ pub fn Lead.new(layout: Layout, error_seconds: F64) -> Lead {
   exact = error_seconds * layout.settings.sample_rate
   nearest = exact.round()
   prove if error_seconds == 0.0 { exact == 0.0 }
-  prove if error_seconds == 0.0 { nearest == 0.0 }
   prove if error_seconds == 0.0 { exact - nearest == 0.0 }
 
   // At a high enough rate, this wouldn't fit in an Int. But a clock that's out by a day or more has

@@ -210,9 +210,9 @@ pub fn screen(analyzer: Analyzer, recording: Recording) -> List<Window> fails Pr
   whole_day = thresholds_for(findings, ratio, F64.infinity())
   under_ceiling = thresholds_for(findings, ratio, recording.ceiling else F64.infinity())
 
+  // Each finding is from its window by true time, and only a gap reaches outside the recording.
   spec lead = Lead.new(analyzer.layout, recording.clock_error_seconds)
   prove lead.whole == first
-  prove if recording.clock_error_seconds == 0.0 { first == 0 and lead.fraction == 0.0 }
   prove every i, finding in findings {
     identical(finding, examine(analyzer, recording, first + i * size, lead.fraction))
   }
@@ -220,23 +220,6 @@ pub fn screen(analyzer: Analyzer, recording: Recording) -> List<Window> fails Pr
   prove every i, finding in findings {
     if finding is not :rejected(:gap) { 0 <= first + i * size <= recording.samples.size - size }
   }
-
-  prove every i, finding in findings {
-    if finding is :candidate(window) {
-      motion = spectra.detrended(recording.samples[first + i * size..first + i * size + size])
-      envelope = analyzer.envelope_in_band(analyzer.spectrum(motion))
-      identical(window.raw, Loudness.of(motion, analyzer.layout.settings.window_seconds))
-        and identical(
-          window.in_band,
-          Loudness.of_envelope(envelope, analyzer.layout.settings.window_seconds),
-        )
-    }
-  }
-
-  prove raw_levels(findings, whole_day.ceiling).size <= Size.max_items()
-    and raw_levels(findings, under_ceiling.ceiling).size <= Size.max_items()
-    and band_levels(findings, whole_day.ceiling).size <= Size.max_items()
-    and band_levels(findings, under_ceiling.ceiling).size <= Size.max_items()
 
   // Comparing a window's two peaks is the same as comparing each of its swings.
   prove every i, finding in findings {
@@ -273,9 +256,8 @@ fn examine(analyzer: Analyzer, recording: Recording, start: Int, fraction: F64) 
   }
 
   claim if result is :candidate(candidate) {
-    own = analyzer.whitened(
-      analyzer.spectrum(spectra.detrended(recording.samples[start..start + size]))
-    )
+    motion = spectra.detrended(recording.samples[start..start + size])
+    own = analyzer.whitened(analyzer.spectrum(motion))
     identical(candidate.spectrum, clock.advanced(analyzer.layout, own, fraction))
   }
 

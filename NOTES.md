@@ -31,12 +31,12 @@ None.
 ## Other rules
 - Windows start at the day's start, by true time, and don't overlap. A part-window at the end isn't offered.
 - A station's sample i was recorded at i / sample rate - `clock_error_seconds`. Its windows are cut at the
-  nearest sample to that, and a clock error of exactly half a sample rounds away from zero. The fraction
-  that's left is taken out of each window's phases, so the lags are exact.
+  nearest sample to that, and at a tie the clock error rounds away from zero. The fraction that's left is
+  taken out of each window's phases.
 - A window that needs a sample from before a station's first, or after its last, is rejected as a gap.
 - A gap is counted in the station's own samples, whatever its clock error.
 - A clock error that isn't finite, or is beyond 3,600 s either way, is refused, but only if the station has
-  no other fault. One that's longer than the day is accepted, and makes every window a gap.
+  no other fault. One that's within that limit but longer than the day makes every window a gap.
 - Each window loses its offset and drift, and is faded over 5% of its length at each end.
 - Whitening keeps only each frequency's phase, and fades over 10% of the band at each end.
 - Both fades are half a cosine. Before it's whitened, a window is padded with zeros by the longest lag,

@@ -36,15 +36,15 @@ out/rumble.h describes every type and field.
 | Call | What it does |
 |-|-|
 | `rumble_Day_new` | Begins a day, with a sample rate, a window length, a band, a longest lag and an earthquake ratio. |
-| `rumble_Day_add_station` | Takes one station's `float` samples, its gaps, and any `ceiling` or `floor`. The buffer can then be used again. |
+| `rumble_Day_add_station` | Takes one station's `float` samples, its gaps, and any `ceiling`, `floor` or `clock_error_seconds`. The buffer can then be used again. |
 | `rumble_Day_correlate` | Returns a pair's stack, with its counts of windows. A stack is plain data that you can save. |
 | `rumble_combine` | Averages a pair's stacks from several days, as for a reference. |
 | `rumble_measure` | Returns a speed change with its quality and error, or why it's unmeasured. +0.001 means 0.1% faster. |
 | `rumble_summarize` | Takes the pairs' results, and returns a figure for the network and one for each station. |
 | `rumble_Problem_message` | Says in words why a call was refused. |
 
-- All of a day's stations have to start at the same moment, and have the same number of samples.
-  Mark what's missing as a gap, or as NaN.
+- All of a day's stations have to start at the same time by their own clocks, and have the same number
+  of samples. Mark what's missing as a gap, or as NaN.
 - A stack doesn't know its stations, so keep each reference with its pair, in the same order.
 - If shaking may last for over half of a station's usable day, give the station a `ceiling`.
   Without one, that shaking passes as the background. Time is counted in blocks of up to 4 s.
@@ -67,6 +67,25 @@ A day of 30 stations at 100 Hz, with all 435 pairs measured from 0.5 to 2 Hz, ta
 four cores. About 8 s of that is `rumble_measure`, which uses one core and may be called from several
 threads. Each station then holds about 3 MB.
 
+## A wrong clock
+If a station's log says that its clock was wrong, pass that with the station's day:
+
+    rumble_Recording recording = {.samples = {samples, count}, .clock_error_seconds = 0.5};
+
+That's how far the clock was **ahead** of true time, so it's negative for a clock that was behind. Sample i
+was then really recorded at i / `sample_rate` − `clock_error_seconds`, in seconds from the day's start. A
+clock that's 0.5 s ahead shows 12:00:00.5 at noon. The wrong sign doubles the error.
+
+- The day's windows and a stack's lags go by true time, so a pair keeps its usual reference.
+- Each station has its own clock error. It needn't be a whole number of samples, and 0 is the same as none.
+- It has to be finite, and from -3,600 to 3,600. Otherwise the station is refused as `bad_clock_error`.
+- Pass the samples and the gaps as the station recorded them, without shifting either.
+- A clock that's ahead stops recording before the true day ends, and one that's behind starts late. A
+  window that's missing samples for that reason is rejected as a gap. So an error of half a sample or more
+  usually costs the station's pairs the day's last or first window, or more if it's longer than a window.
+- The library doesn't find a clock error, and doesn't follow a clock that drifts during the day. It uses
+  the one number that you give for the whole day.
+
 ## Errors
 A change's `error` is one standard deviation, as a fraction like the change. It comes from the two stacks
 and the search alone, and covers the noise in both. It grows if another peak inside the search, a cycle
@@ -76,7 +95,8 @@ Give a search a `max_error`, and a change with a larger error is unmeasured as `
 another reason applies. A `max_error` has to be finite and above 0.
 
 An error takes whatever doesn't match as noise that's even over the band and the lags. It doesn't cover:
-- A wrong clock, or a noise source that has shifted. Either can move the waves while the rock is the same.
+- A wrong clock that you haven't corrected, or a noise source that has shifted. Either can move the waves
+  while the rock is the same.
 - Noise that pairs share through a station. A figure takes its pairs as independent, so with many pairs
   its error is too small. On the made-up volcano's 435 pairs, the network is off by three times its error.
 - Noise that days share through their reference, which doesn't average away from day to day.
@@ -130,7 +150,13 @@ the search is far narrower than 1%.
 
 ## What's proved
 These hold for every call that returns.
-- **Gaps.** A window is rejected for a gap exactly when one of its samples is marked, NaN or infinite.
+- **Clocks.** Each window is cut at the sample that's nearest to its true start, and the rules below are
+  about those samples. The fraction of a sample that's left is passed on to correct the window's phases.
+  That the two add up to the clock error is proved for one of up to a billion samples that's no longer
+  than the day. The turning of the phases is only tested. With no clock error, or one of 0, the windows
+  start at sample 0, and no phase is turned.
+- **Gaps.** A window is rejected for a gap exactly when one of its samples is marked, NaN, infinite or
+  outside the recording.
 - **Dead sensors.** Any other is rejected as flat exactly when its samples are all equal, or no swing is
   above the station's floor. A flat window is no part of either background. Taking out the offset and
   the drift is only tested.
@@ -158,14 +184,17 @@ These hold for every call that returns.
   A figure is unmeasured exactly by the first two rules above. Otherwise its change and error are worked
   out from the measured pairs alone, and its change lies between their smallest and largest. The
   arithmetic of that mean and its error is only tested.
-- **Refusals.** A station is accepted exactly when its length, gaps, ceiling and floor are right. Valid
-  stacks that are alike are combined, unless their counts overflow, and are measured by any sensible
-  search whose coda they reach. Telling whether stacks are valid, alike and long enough is only tested.
+- **Refusals.** A station is accepted exactly when its length, gaps, ceiling, floor and clock error are
+  right. Valid stacks that are alike are combined, unless their counts overflow, and are measured by any
+  sensible search whose coda they reach. Telling whether stacks are valid, alike and long enough is only
+  tested.
   A list of results is summarized exactly when the two numbers and every pair are as Figures asks.
 
 ## What's only tested
 - The transforms, against their definitions. Whole stacks, against a plain version in src/plain.tests,
-  which covers the detrending, both fades, the whitening and the correlations.
+  which covers the detrending, both fades, the whitening, the clock errors and the correlations.
+- That a station whose clock error is given reads the same change as with a right clock. On the made-up
+  volcano, that's tried to 0.01 percentage points, for errors from 0.04 s to an hour.
 - That shaking just over the caller's ratio is found, and shaking just under it is kept. That's tried
   to 1% for a raw swing, 2% for a burst in the band, and 7% for a short jolt in the band.
 - That shaking for up to 45% of the day is found, whether it comes in long spells or as a swarm.

@@ -221,6 +221,17 @@ pub fn screen(analyzer: Analyzer, recording: Recording) -> List<Window> fails Pr
     if finding is not :rejected(:gap) { 0 <= first + i * size <= recording.samples.size - size }
   }
 
+  // A window's peaks are from its own samples.
+  prove every i, finding in findings {
+    if finding is :candidate(window) {
+      motion = spectra.detrended(recording.samples[first + i * size..first + i * size + size])
+      envelope = analyzer.envelope_in_band(analyzer.spectrum(motion))
+      seconds = analyzer.layout.settings.window_seconds
+      identical(window.raw, Loudness.of(motion, seconds))
+        and identical(window.in_band, Loudness.of_envelope(envelope, seconds))
+    }
+  }
+
   // Comparing a window's two peaks is the same as comparing each of its swings.
   prove every i, finding in findings {
     if finding is :candidate(window) {

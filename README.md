@@ -149,46 +149,46 @@ The look is about three quarters of the time that measuring takes. It's more if 
 the search is far narrower than 1%.
 
 ## What's proved
-These hold for every call that returns.
+These hold for every call that returns. They say which windows and results are used, and how they're
+counted. The arithmetic behind them is only tested: the swings and levels, the turning of phases, every
+average and its lag step, a match's quality, and the size of an error. So it isn't proved that a reported
+change is the rock's true change.
 - **Clocks.** Each window is cut at the sample that's nearest to its true start, and the rules below are
-  about those samples. The fraction of a sample that's left is passed on to correct the window's phases.
-  That the two add up to the clock error is proved for one of up to a billion samples that's no longer
-  than the day. The turning of the phases is only tested. With no clock error, or one of 0, the windows
-  start at sample 0, and no phase is turned.
+  about those samples. The fraction of a sample that's left over is passed on to turn the window's phases.
+  With no clock error, or one of 0, the windows start at sample 0, and no phase is turned.
 - **Gaps.** A window is rejected for a gap exactly when one of its samples is marked, NaN, infinite or
   outside the recording.
-- **Dead sensors.** Any other is rejected as flat exactly when its samples are all equal, or no swing is
-  above the station's floor. A flat window is no part of either background. Taking out the offset and
-  the drift is only tested.
-- **Earthquakes.** Each remaining window is quiet exactly when no swing is above the station's ceiling,
-  or above `quake_ratio` times its background, either raw or in the band. The background is the median
-  level in those windows, or in just the ones under the ceiling if that's lower. Working out the swings
-  and the levels from the samples is only tested. The check in the band is weaker in the first and last
-  5% of a window, which are faded.
-- **Averages.** A pair's average is made from the windows that are quiet at both stations, all of
-  them and no others. The arithmetic of that average is only tested.
+- **Dead sensors.** A window with no gap is rejected as flat exactly when its samples are all equal, or no
+  swing is above the station's floor.
+- **Earthquakes.** A window that has no gap and isn't flat is rejected as an earthquake exactly when a raw
+  swing is above the station's ceiling, or a swing is above `quake_ratio` times the background, either raw
+  or in the band. Otherwise it's quiet.
+  - The background is the median level of the station's windows that have no gap and aren't flat. With a
+    ceiling, it's that of just the ones under the ceiling, if that's lower.
+  - The check in the band sees the first and last 5% of a window faded. So under a loud swell, a short
+    earthquake there can pass as quiet, even a large one.
+- **Averages.** A pair's stack is made from the windows that are quiet at both stations, all of them and
+  no others.
 - **Counts.** Every whole window of the day is offered, and the used and rejected ones add up to that
-  number. A pair's window counts as a gap if either station has one, or else as an earthquake, or else
-  as flat. Combining days adds up each count.
-- **Unmeasured results.** A change is reported only if its quality reaches the minimum, it's inside
-  the search limits, and it matches better than both limits do. If the search is under 5%, it also
-  matches better than both far ends of the look beyond them. Each of those qualities is worked out for
-  the coda that the caller asked for. The arithmetic of a quality, that it reads no other lags, where
-  short stacks end the look, and that no other stretch matches better, inside the limits or beyond
-  them, are only tested.
+  number. A pair's rejected window counts as a gap if either station has one, or else as an earthquake, or
+  else as flat. Combining days adds up each count.
+- **Unmeasured results.** A change is reported only if its quality reaches the minimum, it's inside the
+  search limits, and it matches better than both limits do. If the search is under 5%, it also matches
+  better than both far ends of the look beyond them. Each quality is for the coda that you asked for.
+  These are only tested: that no other stretch matches better, that a good match is reported, that no lag
+  outside the coda counts, and how far the look goes on short stacks.
 - **Errors.** A pair's change has an error that's finite, at least one part in a million, and no more
   than any `max_error`. All that a `max_error` does is to turn the changes with larger errors into
-  `too_uncertain`, with their quality. That an error is the right size is only tested.
+  `too_uncertain`, with their quality.
 - **Figures.** The network's figure is from every pair, and a station's from just those that include it.
   Each pair is counted once, as measured or under its reason, and the counts add up to the number offered.
-  A figure is unmeasured exactly by the first two rules above. Otherwise its change and error are worked
-  out from the measured pairs alone, and its change lies between their smallest and largest. The
-  arithmetic of that mean and its error is only tested.
+  A figure is unmeasured exactly when rule 1 or 2 under Figures says so. Otherwise its change and error
+  come from the measured pairs alone, and its change lies between their smallest and largest.
 - **Refusals.** A station is accepted exactly when its length, gaps, ceiling, floor and clock error are
-  right. Valid stacks that are alike are combined, unless their counts overflow, and are measured by any
-  sensible search whose coda they reach. Telling whether stacks are valid, alike and long enough is only
-  tested.
-  A list of results is summarized exactly when the two numbers and every pair are as Figures asks.
+  allowed, and a list of results exactly when it's as Figures asks. Stacks that are valid and alike are
+  combined, unless their counts overflow. `rumble_measure` accepts them with any allowed search that they're
+  long enough for, though the result may be unmeasured. Telling whether stacks are valid, alike and long
+  enough is only tested.
 
 ## What's only tested
 - The transforms, against their definitions. Whole stacks, against a plain version in src/plain.tests,

@@ -1,9 +1,16 @@
 // Compares a stretched stack with the reference, over the lags where scattered waves arrive.
 
+import math
+
 import ./scatter { Overlay }
 
 // The lags from `first` to `last`, on both sides of zero, counted in lag steps.
 pub data Coda { first: Size, last: Size }
+
+// Returns the lags, from the most negative to the most positive.
+pub fn Coda.lags(self) -> List<Int> {
+  List.filled_by(2 * @last + 1, i => i - @last).filter(lag => lag.abs() >= @first)
+}
 
 // Returns how many lags a stack needs on each side, to be stretched for any change up to this.
 pub fn Coda.reach(self, max_change: F64) -> F64 { F64(@last) / (1.0 - max_change) + 3.0 }
@@ -18,44 +25,64 @@ pub fn Coda.slowest_change(self, lags: Size) -> F64 { F64(@last) / (F64(lags) - 
 pub fn Coda.quality(self, reference: [F64], current: [F64], change: F64) -> F64 {
   require reference.size == current.size
 
-  zero = reference.size / 2
-  shrink = 1.0 / (1.0 + change)
-  var product = 0.0, reference_energy = 0.0, current_energy = 0.0
-  for lag in -@last..@last + 1 {
-    if lag.abs() < @first { continue }
-
-    (expected, found) = (reference[zero + lag], value_at(current, F64(zero) + F64(lag) * shrink))
-    product += expected * found
-    reference_energy += expected * expected
-    current_energy += found * found
-  }
-
-  scale = reference_energy.sqrt() * current_energy.sqrt()
-  if scale > 0.0 { product / scale } else { 0.0 }
+  (expected, found) = (@unstretched(reference), @stretched(current, change))
+  scale = math.dot(expected, expected).sqrt() * math.dot(found, found).sqrt()
+  if scale > 0.0 { math.dot(expected, found) / scale } else { 0.0 }
 }
 
 // Returns the values that `quality` compares, from the most negative lag to the most positive.
 pub fn Coda.overlay(self, reference: [F64], current: [F64], change: F64) -> List<Overlay> {
   require reference.size == current.size
 
-  zero = reference.size / 2
-  shrink = 1.0 / (1.0 + change)
-  var overlay = List<Overlay>()
-  for lag in -@last..@last + 1 {
-    if lag.abs() < @first { continue }
-
-    found = value_at(current, F64(zero) + F64(lag) * shrink)
-    overlay.push(Overlay { lag, reference: reference[zero + lag], current: found })
-  }
-
-  overlay
+  (lags, expected, found) = (@lags(), @unstretched(reference), @stretched(current, change))
+  List.filled_by(lags.size, i => Overlay {
+    lag: lags[i],
+    reference: expected[i],
+    current: found[i],
+  })
 }
 
-// Reads between the values, along the cubic through the nearest four.
-inline fn value_at(values: [F64], position: F64) -> F64 {
-  at = position.to_int() else panic("the coda is within the stack")
-  t = position - F64(at)
-  (a, b, c, d) = (values[at - 1], values[at], values[at + 1], values[at + 2])
+// Returns a stack's values at the lags.
+pub fn Coda.unstretched(self, stack: [F64]) -> List<F64> {
+  zero = stack.size / 2
+  stack[zero - @last..zero - @first + 1] + stack[zero + max(@first, 1)..zero + @last + 1]
+}
+
+// Returns a stack's values where `change` has moved the lags to.
+pub fn Coda.stretched(self, stack: [F64], change: F64) -> List<F64> {
+  (before, after) = (@last + 1 - @first, @last + 1 - max(@first, 1))
+  var values = List.filled(before + after, 0.0)
+  read_into(edit values[..before], stack, -@last, 1.0 / (1.0 + change))
+  read_into(edit values[before..], stack, max(@first, 1), 1.0 / (1.0 + change))
+  values
+}
+
+// Reads the stack at `shrink` times each lag from `first_lag` on. The places are nearly one step
+// apart, so they come in long runs that need no rounding, and a run is read with vectors.
+simd fn read_into(edit values: [F64], stack: [F64], first_lag: Int, shrink: F64) {
+  drift = shrink - 1.0
+  var done = 0
+  while done < values.size {
+    position = F64(stack.size / 2) + F64(first_lag + done) * shrink
+    at = position.to_int() else panic("the coda is within the stack")
+    fraction = position - F64(at)
+
+    // A run ends before its fraction has drifted past 0 or 1.
+    room = (if drift < 0.0 { fraction } else { 1.0 - fraction }) / drift.abs()
+    size = room.to_int_clamped(1, values.size - done)
+    (a, b) = (stack[at - 1..][..size], stack[at..][..size])
+    (c, d) = (stack[at + 1..][..size], stack[at + 2..][..size])
+    edit run = values[done..][..size]
+    for i in 0..size {
+      run[i] = cubic(a[i], b[i], c[i], d[i], fraction + F64(i) * drift)
+    }
+
+    done += size
+  }
+}
+
+// Reads `t` of the way from `b` to `c`, along the cubic through all four values.
+inline fn cubic(a: F64, b: F64, c: F64, d: F64, t: F64) -> F64 {
   bend = (2.0 - t) * (a - 2.0 * b + c) + (1.0 + t) * (b - 2.0 * c + d)
   b + t * (c - b) + t * (t - 1.0) * bend * (1.0 / 6.0)
 }

@@ -7,10 +7,26 @@ fn wave(change: F64) -> List<F64> {
   List.filled_by(1001, i => (tau * F64(i - 500) * (1.0 + change) / 16.0 + 1.0).cos())
 }
 
+// Reads one place by itself.
+fn value_at(values: [F64], position: F64) -> F64 {
+  at = position.to_int() else panic("the position is finite")
+  cubic(values[at - 1], values[at], values[at + 1], values[at + 2], position - F64(at))
+}
+
 test "a cubic is read exactly between its values" {
   values = List.filled_by(6, i => F64(i * i * i - 4 * i * i + 3))
   x = each(1.0, 1.25, 2.5, 3.99)
   expect value_at(values, x).is_near(x * x * x - 4.0 * x * x + 3.0, 1e-12)
+}
+
+test "reading in runs gives what reading each place by itself does" (amount: i16, first: u8) {
+  (short, stack) = (Coda { first: Int(first) % 240, last: 240 }, wave(0.0))
+  change = each(0.5, 0.005, 1e-17) * F64(amount) / 32768.0
+  (lags, values) = (short.lags(), short.stretched(stack, change))
+  expect values.size == lags.size and short.unstretched(stack) == lags.map(lag => stack[500 + lag])
+  for i, lag in lags {
+    expect values[i].is_near(value_at(stack, 500.0 + F64(lag) / (1.0 + change)), 1e-12)
+  }
 }
 
 test "the right stretch gives a perfect match, and the opposite one doesn't" {

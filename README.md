@@ -24,11 +24,11 @@ These are some of the lines that it prints:
 
 After a blank line, a second table has each day's figures:
 
-    day,figure,offered,measured,no_windows,poor_match,at_search_limit,too_uncertain,change_percent,error_percent,status
-    4,network,3,3,0,0,0,0,-0.050,0.0038,measured
-    4,station 0,2,2,0,0,0,0,-0.049,0.0044,measured
-    6,network,3,1,2,0,0,0,,,too_few_pairs
-    7,network,3,0,0,0,3,0,,,at_search_limit
+    day,figure,offered,measured,no_windows,poor_match,at_search_limit,too_uncertain,change_percent,error_percent,status,no_coda
+    4,network,3,3,0,0,0,0,-0.050,0.0038,measured,0
+    4,station 0,2,2,0,0,0,0,-0.049,0.0044,measured,0
+    6,network,3,1,2,0,0,0,,,too_few_pairs,0
+    7,network,3,0,0,0,3,0,,,at_search_limit,0
 
 ## The calls
 out/rumble.h describes every type and field.

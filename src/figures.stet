@@ -10,6 +10,7 @@ pub data PairCounts {
   poor_match: Int = 0,
   at_search_limit: Int = 0,
   too_uncertain: Int = 0,
+  no_coda: Int = 0,
 }
 
 pub data Estimate {
@@ -49,6 +50,7 @@ pub spec fn PairCounts.are_of(self, results: [Measurement]) -> Bool {
       == results.count(result => result is :unmeasured(why) and why.reason is :at_search_limit)
     and @too_uncertain
       == results.count(result => result is :unmeasured(why) and why.reason is :too_uncertain)
+    and @no_coda == results.count(result => result is :unmeasured(why) and why.reason is :no_coda)
 }
 
 spec fn matches_among(results: [Measurement]) -> [Match] {
@@ -67,6 +69,7 @@ pub fn figure_of(results: [Measurement], min_pairs: Int) -> Figure {
       + result.pairs.poor_match
       + result.pairs.at_search_limit
       + result.pairs.too_uncertain
+      + result.pairs.no_coda
 
   // It's unmeasured exactly when the pairs at the limit outvote the measured ones, or those are
   // few.
@@ -97,6 +100,7 @@ pub fn figure_of(results: [Measurement], min_pairs: Int) -> Figure {
         + pairs.poor_match
         + pairs.at_search_limit
         + pairs.too_uncertain
+        + pairs.no_coda
 
     match item {
       :measured(found) => {
@@ -125,6 +129,7 @@ fn PairCounts.add_one(edit self, reason: Doubt) {
     :poor_match => @poor_match += 1
     :at_search_limit => @at_search_limit += 1
     :too_uncertain => @too_uncertain += 1
+    :no_coda => @no_coda += 1
   }
 }
 

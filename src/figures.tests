@@ -64,12 +64,13 @@ test "each pair is counted once, under its reason" {
   var results: List<Measurement> = [percent(-0.1, 0.01)]
   for i, reason in Doubt.all { results.grow_by(i + 2, doubted(reason)) }
   expect figure_of(results, 1).pairs == PairCounts {
-    offered: 15,
+    offered: 21,
     measured: 1,
     no_windows: 2,
     poor_match: 3,
     at_search_limit: 4,
     too_uncertain: 5,
+    no_coda: 6,
   }
 }
 

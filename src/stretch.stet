@@ -33,9 +33,10 @@ pub data Match {
 }
 
 // `no_windows` means that one of the stacks has no used window. A match that's both poor and at the
-// search limit is called poor, and one is `too_uncertain` only if no other reason applies. C sees
-// these as numbers, so a new one goes last.
-pub type Doubt = no_windows | poor_match | at_search_limit | too_uncertain
+// search limit is called poor, and one is `too_uncertain` only if no other reason applies.
+// `no_coda` means that the stacks match only by something that can't show a change. C sees these as
+// numbers, so a new one goes last.
+pub type Doubt = no_windows | poor_match | at_search_limit | too_uncertain | no_coda
 
 pub data Unmeasured {
   reason: Doubt,

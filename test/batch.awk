@@ -51,7 +51,7 @@ NR > 21 {
   }
 
   if ($1 "," $2 != figure || $3 != offered || $4 "," $5 "," $6 "," $7 "," $8 != counts || $11 != status ||
-      !numbers_are_right) {
+      $12 != "0" || !numbers_are_right) {
     print "wrong: " $0
     failed = 1
   }

@@ -15,7 +15,7 @@ _Static_assert(rumble_Problem_bad_ceiling == 9 && rumble_Problem_coda_out_of_rea
                rumble_Problem_bad_floor == 19 && rumble_Problem_bad_error == 26,
                "the problems keep their numbers");
 _Static_assert(rumble_Doubt_no_windows == 0 && rumble_Doubt_poor_match == 1 && rumble_Doubt_at_search_limit == 2 &&
-               rumble_Doubt_too_uncertain == 3, "the reasons keep their numbers");
+               rumble_Doubt_too_uncertain == 3 && rumble_Doubt_no_coda == 4, "the reasons keep their numbers");
 
 enum { RATE = 100, SAMPLES = 86400 * RATE, STATIONS = 30, THREADS = 4 };
 

@@ -91,6 +91,7 @@ static void print_measurement(rumble_Measurement measurement) {
     [rumble_Doubt_poor_match] = "poor_match",
     [rumble_Doubt_at_search_limit] = "at_search_limit",
     [rumble_Doubt_too_uncertain] = "too_uncertain",
+    [rumble_Doubt_no_coda] = "no_coda",
   };
 
   if (measurement.kind == rumble_Measurement_measured) {
@@ -113,10 +114,12 @@ static void print_figure(rumble_Figure figure) {
   printf("%" PRId64 ",%" PRId64 ",%" PRId64 ",%" PRId64 ",%" PRId64 ",%" PRId64 ",", counts.offered,
          counts.measured, counts.no_windows, counts.poor_match, counts.at_search_limit, counts.too_uncertain);
   if (figure.outcome.kind == rumble_Outcome_measured) {
-    printf("%+.3f,%.4f,measured\n", 100 * figure.outcome.measured.change, 100 * figure.outcome.measured.error);
+    printf("%+.3f,%.4f,measured,", 100 * figure.outcome.measured.change, 100 * figure.outcome.measured.error);
   } else {
-    printf(",,%s\n", doubts[figure.outcome.unmeasured]);
+    printf(",,%s,", doubts[figure.outcome.unmeasured]);
   }
+
+  printf("%" PRId64 "\n", counts.no_coda);
 }
 
 static void print_figures(int day, const rumble_PairResult results[PAIRS]) {
@@ -157,7 +160,7 @@ int main(void) {
   }
 
   puts("\nday,figure,offered,measured,no_windows,poor_match,at_search_limit,too_uncertain,"
-       "change_percent,error_percent,status");
+       "change_percent,error_percent,status,no_coda");
   for (int day = CALM_DAYS; day < DAYS; day++) print_figures(day, results[day]);
 
   for (int pair = 0; pair < PAIRS; pair++) rumble_drop_Stack(&references[pair]);

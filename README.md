@@ -89,7 +89,8 @@ clock that's 0.5 s ahead shows 12:00:00.5 at noon. The wrong sign doubles the er
 ## Errors
 A change's `error` is one standard deviation, as a fraction like the change. It comes from the two stacks
 and the search alone, and covers the noise in both. It grows if another peak inside the search, a cycle
-off, matches nearly as well. It's never below one part in a million.
+off, matches nearly as well. If part of the coda was left out (see below), it also covers 15% of how far that
+moved the change. It's never below one part in a million.
 
 Give a search a `max_error`, and a change with a larger error is unmeasured as `too_uncertain`, unless
 another reason applies. A `max_error` has to be finite and above 0.
@@ -111,6 +112,25 @@ settings, and usually within a tenth of 1. Errors are rougher where the stacks h
   much closer than their error, or a whole cycle off. A wider band or an earlier coda avoids that.
 - Where most of the coda is only noise in both stacks, the usual error was up to 2.3 times the scatter.
   End the coda where its signal dies away.
+
+## What doesn't move with the rock
+A strong direct wave rings on into the coda, at the band's two ends. That ringing matches the reference
+whatever the rock does, so it would make changed rock look calm.
+
+**The rule:** if `rumble_measure` finds that in the coda, it leaves it out and measures again. The change,
+quality and error are then those of the rest. If the rest is a poor match, or too little is left, the pair
+is unmeasured as `no_coda`. Too little is under 1% of the coda's energy, or under 40% of its independent
+values. A coda has 4 × its seconds × the band's width of those, which is 96 in the batch job.
+
+It works on the stacks alone, so saved references serve as they are. Such a pair takes two to four times as
+long to measure.
+
+If a pair is often `no_coda`, start its coda later, make it longer, widen the band or combine more days.
+
+These can still get through, and read as less change than there is:
+- A direct wave that isn't before the coda. Start the coda after it.
+- The ringing of a wave that's under 2.5 times the coda's highest value, or of any but the highest wave on
+  each side of zero. That took up to a tenth off a change in trials, which could be four errors.
 
 ## Figures
 `rumble_summarize` takes the number of stations, from 2 to 100,000, a least number of pairs, and a list of

@@ -5,11 +5,52 @@ import math
 import ./scatter { Overlay }
 
 // The lags from `first` to `last`, on both sides of zero, counted in lag steps.
-pub data Coda { first: Size, last: Size }
+pub data Coda {
+  first: Size,
+  last: Size,
+  // Waveforms that don't count, however much of them a stack has. Each has a value for every lag,
+  // an energy of 1, and nothing in common with the others.
+  left_out: List<List<F64>> = [],
+}
 
 // Returns the lags, from the most negative to the most positive.
 pub fn Coda.lags(self) -> List<Int> {
   List.filled_by(2 * @last + 1, i => i - @last).filter(lag => lag.abs() >= @first)
+}
+
+// Leaves out a waveform, which has a value for every lag.
+pub fn Coda.leave_out(edit self, waveform: [F64]) {
+  // If it's nearly left out already, much of what one pass leaves is rounding.
+  new = @rest_of(@rest_of(waveform))
+  size = math.dot(new, new).sqrt()
+  if size > 1e-4 * math.dot(waveform, waveform).sqrt() { @left_out.push(new.map(x => x / size)) }
+}
+
+// Takes what's left out away from values at the lags.
+pub fn Coda.rest_of(self, take values: List<F64>) -> List<F64> {
+  for waveform in @left_out {
+    strength = math.dot(values, waveform)
+    for i in 0..values.size { values[i] -= strength * waveform[i] }
+  }
+
+  values
+}
+
+// Returns a band's share of all the frequencies, less what's left out. Each waveform takes one of
+// the coda's independent values.
+pub fn Coda.share_left(self, band_share: F64) -> F64 {
+  band_share - F64(@left_out.size) / F64(@lags().size)
+}
+
+// Whether enough independent values are left. The last few would match almost anything.
+pub fn Coda.has_room(self, band_share: F64) -> Bool { @share_left(band_share) >= 0.4 * band_share }
+
+// Whether under a hundredth of a stack's coda is left. That may be no more than a poor fit of
+// what's left out.
+pub fn Coda.is_drowned(self, stack: [F64]) -> Bool {
+  whole = @unstretched(stack)
+  rest = @rest_of(whole)
+  math.dot(rest, rest) < 0.01 * math.dot(whole, whole)
 }
 
 // Returns how many lags a stack needs on each side, to be stretched for any change up to this.
@@ -26,15 +67,27 @@ pub fn Coda.quality(self, reference: [F64], current: [F64], change: F64) -> F64 
   require reference.size == current.size
 
   (expected, found) = (@unstretched(reference), @stretched(current, change))
-  scale = math.dot(expected, expected).sqrt() * math.dot(found, found).sqrt()
-  if scale > 0.0 { math.dot(expected, found) / scale } else { 0.0 }
+  var product = math.dot(expected, found)
+  var reference_energy = math.dot(expected, expected), current_energy = math.dot(found, found)
+
+  // This gives what `rest_of` would, in half the time.
+  for waveform in @left_out {
+    (in_reference, in_current) = (math.dot(expected, waveform), math.dot(found, waveform))
+    product -= in_reference * in_current
+    reference_energy -= in_reference * in_reference
+    current_energy -= in_current * in_current
+  }
+
+  scale = reference_energy.sqrt() * current_energy.sqrt()
+  if scale > 0.0 { product / scale } else { 0.0 }
 }
 
 // Returns the values that `quality` compares, from the most negative lag to the most positive.
 pub fn Coda.overlay(self, reference: [F64], current: [F64], change: F64) -> List<Overlay> {
   require reference.size == current.size
 
-  (lags, expected, found) = (@lags(), @unstretched(reference), @stretched(current, change))
+  (expected, found) = (@rest_of(@unstretched(reference)), @rest_of(@stretched(current, change)))
+  lags = @lags()
   List.filled_by(lags.size, i => Overlay {
     lag: lags[i],
     reference: expected[i],

@@ -78,3 +78,27 @@ test "the overlay has the coda's lags on both sides, with the current stack stre
     expect at.reference == wave(0.0)[500 + at.lag] and at.current.is_near(at.reference, 1e-3)
   }
 }
+
+// Returns a tone at the coda's lags, with this many of them in each cycle.
+fn tone(period: F64) -> List<F64> { coda.lags().map(lag => (tau * F64(lag) / period).sin()) }
+
+test "a waveform that's left out doesn't count, however much of it each stack has" {
+  var rest = copy coda
+  for period in [23.0, 23.5] { rest.leave_out(tone(period)) }
+  (before, after) = (wave(0.0), wave(0.0))
+  hum = List.filled_by(1001, i => (tau * F64(i - 500) / 23.0).sin())
+  (reference, current) = (
+    List.filled_by(1001, i => before[i] + 5.0 * hum[i]),
+    List.filled_by(1001, i => after[i] - 2.0 * hum[i]),
+  )
+  expect coda.quality(reference, current, 0.0) < 0.0
+  expect rest.quality(reference, current, 0.0).is_near(1.0, 1e-12)
+  for at in rest.overlay(reference, current, 0.0) { expect at.current.is_near(at.reference, 1e-12) }
+  expect rest.is_drowned(hum) and not rest.is_drowned(reference)
+}
+
+test "a waveform that's silent, or left out already, takes no more of the coda" {
+  var rest = copy coda
+  for gain in [0.0, 1.0, -3.0] { rest.leave_out(tone(23.0).map(x => gain * x)) }
+  expect rest.left_out.size == 1 and rest.share_left(0.1) == 0.1 - 1.0 / 602.0
+}

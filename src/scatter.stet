@@ -29,7 +29,19 @@ pub fn error_of(overlay: [Overlay], band_share: F64, best: Trial, rivals: [Trial
   claim 1e-6 <= result <= 1.0
 
   within_peak = shift_of_peak(overlay, band_share, best)
-  error = within_peak.hypot(skip_between_peaks(best, rivals, F64(overlay.size) * band_share))
+  bounded(within_peak.hypot(skip_between_peaks(best, rivals, F64(overlay.size) * band_share)))
+}
+
+// Returns the error of a change that moved by `correction` when part of the coda was left out. That
+// part is never a perfect fit, and what it misses isn't even noise. For a weak coda in a narrow
+// band, the scatter was 1.4 times the error without this share of the correction, and 1.1 with it.
+pub fn error_after(correction: F64, error: F64) -> F64 {
+  claim 1e-6 <= result <= 1.0
+
+  bounded(error.hypot(0.15 * correction))
+}
+
+fn bounded(error: F64) -> F64 {
   if error < no_information { max(error, min_error) } else { no_information }
 }
 

@@ -31,10 +31,26 @@ pub fn Analyzer.new(layout: Layout) -> Analyzer {
 
 // Returns weights of 1 that fall smoothly toward each end, without reaching 0.
 fn faded_weights(size: Size, fade: F64) -> List<F64> {
-  List.filled_by(size, i => {
-    progress = (F64(min(i, size - 1 - i)) + 0.5) / (F64(size) * fade)
-    if progress < 1.0 { 0.5 - 0.5 * (pi * progress).cos() } else { 1.0 }
+  List.filled_by(size, i => faded_in((F64(min(i, size - 1 - i)) + 0.5) / (F64(size) * fade)))
+}
+
+fn faded_in(progress: F64) -> F64 {
+  if progress < 1.0 { 0.5 - 0.5 * (pi * progress).cos() } else { 1.0 }
+}
+
+// Returns `count` values of the correlation that one lone wave gives, from its peak of 1 onward.
+// The band is from `low` to `high` cycles for each lag step.
+pub fn lone_wave(low: F64, high: F64, count: Size) -> List<F64> {
+  // The transform repeats, so it leaves room for the ringing to die away.
+  fade = band_fade * (high - low)
+  size = fft.size_for(2 * count + ((4.0 / fade).to_int() else panic("the band has a width")))
+  bins = List.filled_by(size / 2, bin => {
+    from_end = min(F64(bin) / F64(size) - low, high - F64(bin) / F64(size))
+    Complex { re: if from_end > 0.0 { faded_in(from_end / fade).powi(2) } else { 0.0 }, im: 0.0 }
   })
+
+  wave = Fft.new(size).waves(bins, size, 0, 0, count)
+  wave.map(value => value / wave[0])
 }
 
 // Takes away the straight line that fits best, which is the sensor's offset and drift.

@@ -93,3 +93,13 @@ test "the mean of two windows is halfway between them" {
     expect x.is_near((a[i] + b[i]) / 2.0, 1e-12)
   }
 }
+
+test "a lone wave is what a window's correlation with itself is" {
+  samples = noise(2, window_size)
+  own = correlation_of(samples, samples)
+
+  // The window's bins meet the band's ends only to within one of them.
+  for i, value in lone_wave(0.4 / 16.0, 1.0 / 16.0, 257) {
+    expect value.is_near(own[256 + i], 0.01)
+  }
+}

@@ -36,6 +36,14 @@ pub fn Stack.is_like(self, other: Stack) -> Bool {
 // Returns the band's width, as a share of all the frequencies that the lag step can hold.
 pub fn Stack.band_share(self) -> F64 { 2.0 * (@band.high_hz - @band.low_hz) * @lag_step_seconds }
 
+// Returns the value at a lag, which is counted in lag steps.
+pub fn Stack.at(self, lag: Int) -> F64 { @values[@values.size / 2 + lag] }
+
+// Returns the band's ends, in cycles for each lag step.
+pub fn Stack.band_in_steps(self) -> (F64, F64) {
+  (@band.low_hz * @lag_step_seconds, @band.high_hz * @lag_step_seconds)
+}
+
 // Averages one pair's stacks from several days, to make a reference or a steadier result. Each used
 // window counts the same, and the counts are added up.
 export fn combine(stacks: [Stack]) -> Stack fails Problem {

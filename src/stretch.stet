@@ -2,6 +2,7 @@
 
 import ./coda { Coda }
 import ./problems { Problem }
+import ./ringing
 import ./scatter { Trial }
 import ./settings { Band }
 import ./stacks { Stack }
@@ -25,7 +26,8 @@ pub data Match {
   // The change in speed since the reference (dv/v), as a fraction. It's positive if waves got
   // faster.
   change: F64,
-  // The correlation coefficient at that stretch. A perfect match is 1.
+  // The correlation coefficient at that stretch, apart from any ringing that was left out. A
+  // perfect match is 1.
   quality: F64,
   // One standard deviation of the change, as a fraction, from the noise in both stacks. It's
   // finite, and at least one part in a million.
@@ -61,7 +63,8 @@ export fn measure(reference: Stack, current: Stack, search: Search) -> Measureme
         or current.windows.used == 0
         or not coda.reach(search.max_change) > F64(current.values.size / 2)))
 
-  // A change is given only for a good match, and with the quality of that very stretch.
+  // A change is given only for a good match, and with the quality of that very stretch. Here and
+  // below, `quality_at` leaves out what was found not to move with the rock.
   claim if succeeds and result is :measured(found) {
     found.quality >= search.min_quality
       and found.quality == quality_at(reference, current, search, found.change)
@@ -80,6 +83,12 @@ export fn measure(reference: Stack, current: Stack, search: Search) -> Measureme
       and found.quality > quality_at(reference, current, search, slowest_look(reference, search))
   }
 
+  // Leaving part of the coda out never gives a change where the whole coda gave none.
+  claim if succeeds and result is :measured(_) {
+    lags_asked_for(search, reference.lag_step_seconds) is some(coda)
+      and judge(coda, reference, current, search.max_change, search.min_quality) is :measured(_)
+  }
+
   // Its error is finite, and at least one part in a million.
   claim if succeeds and result is :measured(found) {
     found.error.is_finite() and found.error >= 1e-6
@@ -93,8 +102,9 @@ export fn measure(reference: Stack, current: Stack, search: Search) -> Measureme
   // A good match isn't called poor, and a stack with windows isn't called empty.
   claim if succeeds and result is :unmeasured(why) {
     (why.reason is :no_windows) == (reference.windows.used == 0 or current.windows.used == 0)
-      and (why.reason is :poor_match)
-        == (why.quality is some(quality) and not quality >= search.min_quality)
+      and (why.reason is :no_coda
+        or (why.reason is :poor_match)
+          == (why.quality is some(quality) and not quality >= search.min_quality))
   }
 
   if not (reference.is_valid() and current.is_valid()) { fail :bad_stack }
@@ -111,14 +121,12 @@ export fn measure(reference: Stack, current: Stack, search: Search) -> Measureme
   }
 
   if coda.reach(search.max_change) > F64(current.values.size / 2) { fail :coda_out_of_reach }
-  measurement = judge(
-    coda,
-    reference.values,
-    current.values,
-    reference.band_share(),
-    search.max_change,
-    search.min_quality,
+  prove reference.values.size == current.values.size
+  prove identical(
+    slowest_look(reference, search),
+    max(-0.05, coda.slowest_change(current.values.size / 2)),
   )
+  measurement = judge_twice(coda, reference, current, search.max_change, search.min_quality)
   if measurement is :measured(found) and search.max_error is some(limit) and found.error > limit {
     return :unmeasured(Unmeasured { reason: :too_uncertain, quality: found.quality })
   }
@@ -159,12 +167,32 @@ spec fn is_sensible(search: Search, band: Band) -> Bool {
 
 spec fn quality_at(reference: Stack, current: Stack, search: Search, change: F64) -> F64 {
   coda = lags_asked_for(search, reference.lag_step_seconds) else return F64.nan()
-  coda.quality(reference.values, current.values, change)
+  moving_part(coda, reference).quality(reference.values, current.values, change)
 }
 
 spec fn slowest_look(stack: Stack, search: Search) -> F64 {
   coda = lags_asked_for(search, stack.lag_step_seconds) else return F64.nan()
   max(-0.05, coda.slowest_change(stack.values.size / 2))
+}
+
+spec fn is_best(
+  coda: Coda,
+  reference: [F64],
+  current: [F64],
+  max_change: F64,
+  found: Match,
+) -> Bool {
+  found.quality == coda.quality(reference, current, found.change)
+    and found.change.abs() < max_change
+    and found.quality > coda.quality(reference, current, -max_change)
+    and found.quality > coda.quality(reference, current, max_change)
+    and (max_change >= 0.05 or ends_are_below(coda, reference, current, found.quality))
+}
+
+spec fn ends_are_below(coda: Coda, reference: [F64], current: [F64], quality: F64) -> Bool {
+  quality > coda.quality(reference, current, 0.05)
+    and quality
+      > coda.quality(reference, current, max(-0.05, coda.slowest_change(current.size / 2)))
 }
 
 // A coda would match almost anything if it were shorter than one cycle, or than one beat between
@@ -180,23 +208,77 @@ fn coda_of(search: Search, stack: Stack) -> Coda? {
   }
 }
 
-fn judge(
+// What doesn't move with the rock matches whatever the rock does. So if the coda has any of that, a
+// change that's found in the whole coda is measured again without it.
+fn judge_twice(
   coda: Coda,
-  reference: [F64],
-  current: [F64],
-  band_share: F64,
+  reference: Stack,
+  current: Stack,
   max_change: F64,
   min_quality: F64,
 ) -> Measurement {
-  (best, rivals) = best_match(coda, reference, current, max_change)
+  claim if result is :measured(found) {
+    rest = moving_part(coda, reference)
+    found.quality >= min_quality
+      and is_best(rest, reference.values, current.values, max_change, found)
+  }
+
+  first = judge(coda, reference, current, max_change, min_quality)
+  :measured(whole) = first else return first
+  rest = moving_part(coda, reference)
+  if rest.left_out.is_empty() { return first }
+  if not rest.has_room(reference.band_share()) or rest.is_drowned(reference.values) {
+    return as_no_coda(first)
+  }
+
+  second = judge(rest, reference, current, max_change, min_quality)
+  match second {
+    :measured(found) => :measured(Match {
+      ..found,
+      error: scatter.error_after(found.change - whole.change, found.error),
+    })
+    :unmeasured(why) => if why.reason is :poor_match { as_no_coda(second) } else { second }
+  }
+}
+
+// Returns the coda without what doesn't move with the rock.
+fn moving_part(take coda: Coda, reference: Stack) -> Coda {
+  claim result.first == (old coda).first and result.last == (old coda).last
+
+  ringing.leave_out(edit coda, reference)
+  coda
+}
+
+fn as_no_coda(measurement: Measurement) -> Measurement {
+  quality: F64? = match measurement {
+    :measured(found) => found.quality
+    :unmeasured(why) => why.quality
+  }
+
+  :unmeasured(Unmeasured { reason: :no_coda, quality })
+}
+
+fn judge(
+  coda: Coda,
+  reference: Stack,
+  current: Stack,
+  max_change: F64,
+  min_quality: F64,
+) -> Measurement {
+  claim if result is :measured(found) {
+    found.quality >= min_quality
+      and is_best(coda, reference.values, current.values, max_change, found)
+  }
+
+  (best, rivals) = best_match(coda, reference.values, current.values, max_change)
   if not best.quality >= min_quality {
     :unmeasured(Unmeasured { reason: :poor_match, quality: best.quality })
   } else if not best.change.abs() < max_change
-      or is_matched_beyond(coda, reference, current, max_change, best.quality) {
+      or is_matched_beyond(coda, reference.values, current.values, max_change, best.quality) {
     :unmeasured(Unmeasured { reason: :at_search_limit, quality: best.quality })
   } else {
-    overlay = coda.overlay(reference, current, best.change)
-    error = scatter.error_of(overlay, band_share, best, rivals)
+    overlay = coda.overlay(reference.values, current.values, best.change)
+    error = scatter.error_of(overlay, coda.share_left(reference.band_share()), best, rivals)
     :measured(Match { change: best.change, quality: best.quality, error })
   }
 }
@@ -236,6 +318,8 @@ fn is_matched_beyond(
   max_change: F64,
   quality: F64,
 ) -> Bool {
+  claim if not result and max_change < 0.05 { ends_are_below(coda, reference, current, quality) }
+
   if max_change >= farthest_look { return false }
 
   // Faster rock is read at shorter lags, so only the slow side can run out of them.

@@ -138,3 +138,10 @@ test "a direct wave with no coda is never measured" {
   expect scene.measured(between(10.0, 20.0, edit rng), any_change(edit rng), edit rng)
     is :unmeasured(_)
 }
+
+test "a coda that's too short to tell from the ringing is withheld" {
+  var rng = random.new(1)
+  paths = scattered(0.03, edit rng) + [Path { seconds: 60.0, strength: 1.0 }]
+  scene = Scene { band: Band { low_hz: 0.1, high_hz: 0.3 }, paths, own_noise: 0.05 }
+  expect scene.measured(70.0, -0.003, edit rng) is :unmeasured(why) and why.reason is :no_coda
+}

@@ -53,6 +53,10 @@ static void watch(rumble_Settings with, rumble_Search by, int stations, rumble_P
 
 static bool is_measured(rumble_Measurement result) { return result.kind == rumble_Measurement_measured; }
 
+static bool is_unmeasured(rumble_Measurement result, rumble_Doubt reason) {
+  return !is_measured(result) && result.unmeasured.reason == reason;
+}
+
 static bool is_right(rumble_Measurement result) {
   return is_measured(result) && fabs(result.measured.change - slowing) <= 3 * result.measured.error;
 }
@@ -126,7 +130,7 @@ static void test_a_strong_direct_wave_does_not_shrink_a_change(void) {
     make_rock(rock);
     EXPECT(is_right(measure_rock(0.03f, settings.band, search)));
     EXPECT(is_right(measure_rock(0.1f, (rumble_Band){0.1, 0.3}, later)));
-    EXPECT(!is_measured(measure_rock(0, settings.band, search)));
+    EXPECT(is_unmeasured(measure_rock(0, settings.band, search), rumble_Doubt_no_coda));
 
     rumble_Measurement strong = measure_rock(0.3f, settings.band, search);
     EXPECT(is_measured(strong) && fabs(strong.measured.change - slowing) <= 0.00015);

@@ -14,8 +14,11 @@ import ./tally { Tally }
 // A way from the first station to the second. It's `turned` by this angle at every frequency.
 data Path { seconds: F64, strength: F64, turned: F64 = 0.0 }
 
+// A steady tone at both stations, whose size is its amplitude over the shared noise's RMS.
+data Hum { hz: F64, size: F64, delay_seconds: F64 }
+
 // What a pair hears. The noise that it shares has a size of 1.
-data Scene { band: Band, paths: List<Path>, own_noise: F64 }
+data Scene { band: Band, paths: List<Path>, own_noise: F64, hums: List<Hum> = [] }
 
 fn between(low: F64, high: F64, edit rng: random.Rng) -> F64 { low + (high - low) * rng.float() }
 
@@ -38,6 +41,18 @@ fn sum(parts: [Complex]) -> Complex {
   Complex { re: math.sum_of(parts, part => part.re), im: math.sum_of(parts, part => part.im) }
 }
 
+// Returns a window's spectrum of the hums at the first station or the second, on the scale of
+// `noise`.
+fn Scene.hummed(self, analyzer: Analyzer, is_second: Bool) -> List<Complex> {
+  (size, rate) = (analyzer.layout.window_size, analyzer.layout.settings.sample_rate)
+  analyzer.spectrum(List.filled_by(size, i => {
+    math.sum_of(@hums, hum => {
+      seconds = F64(i) / rate - if is_second { hum.delay_seconds } else { 0.0 }
+      hum.size * (tau * hum.hz * seconds).sin() / (F64(size) / 2.0).sqrt()
+    })
+  }))
+}
+
 const windows = 24
 
 // Returns a day's stack. Noise is drawn as spectra, which is far quicker than as samples.
@@ -52,18 +67,19 @@ fn Scene.stack(self, analyzer: Analyzer, change: F64, edit rng: random.Rng) -> S
     }))
   })
 
+  (first_hum, second_hum) = (@hummed(analyzer, false), @hummed(analyzer, true))
   var firsts = List<List<Complex>>(), seconds = List<List<Complex>>()
   for _ in 0..windows {
     var first = List<Complex>(), second = List<Complex>()
-    for gain in response {
+    for i, gain in response {
       shared = noise(1.0, edit rng)
       arrived = Complex {
         re: shared.re * gain.re - shared.im * gain.im,
         im: shared.re * gain.im + shared.im * gain.re,
       }
 
-      first.push(sum([shared, noise(@own_noise, edit rng)]))
-      second.push(sum([arrived, noise(@own_noise, edit rng)]))
+      first.push(sum([shared, noise(@own_noise, edit rng), first_hum[i]]))
+      second.push(sum([arrived, noise(@own_noise, edit rng), second_hum[i]]))
     }
 
     firsts.push(analyzer.whitened(first))
@@ -114,8 +130,8 @@ fn any_change(edit rng: random.Rng) -> F64 {
 }
 
 // Over this many draws, an honest error is passed three times over now and then, but not four.
-fn expect_right(result: Measurement, change: F64) {
-  expect result is :measured(found) and (found.change - change).abs() <= 4.0 * found.error
+fn is_right(result: Measurement, change: F64) -> Bool {
+  result is :measured(found) and (found.change - change).abs() <= 4.0 * found.error
 }
 
 fn any_direct_wave(edit rng: random.Rng) -> Path {
@@ -128,7 +144,7 @@ test "a change is read right behind any direct wave, however weak the coda" {
   paths = scattered(strength, edit rng) + [any_direct_wave(edit rng)]
   scene = Scene { band: any_band(edit rng), paths, own_noise: 0.05 }
   change = any_change(edit rng)
-  expect_right(scene.measured(between(10.0, 20.0, edit rng), change, edit rng), change)
+  expect is_right(scene.measured(between(10.0, 20.0, edit rng), change, edit rng), change)
 }
 
 test "a direct wave with no coda is never measured" {
@@ -144,4 +160,50 @@ test "a coda that's too short to tell from the ringing is withheld" {
   paths = scattered(0.03, edit rng) + [Path { seconds: 60.0, strength: 1.0 }]
   scene = Scene { band: Band { low_hz: 0.1, high_hz: 0.3 }, paths, own_noise: 0.05 }
   expect scene.measured(70.0, -0.003, edit rng) is :unmeasured(why) and why.reason is :no_coda
+}
+
+// Returns hums anywhere in the band, from 0.3 to 10 times the size of the shared noise.
+fn any_hums(count: Size, band: Band, edit rng: random.Rng) -> List<Hum> {
+  List.filled_by(count, _ => Hum {
+    hz: between(band.low_hz, band.high_hz, edit rng),
+    size: 0.3 * F64(33.0).pow(rng.float()),
+    delay_seconds: between(-15.0, 15.0, edit rng),
+  })
+}
+
+// Returns what any rock reads under this many hums, with a direct wave or without, and its change.
+fn under_hums(count: Size, seed: Int) -> (Measurement, F64) {
+  var rng = random.new(seed)
+  (band, own_noise) = (any_band(edit rng), between(0.1, 1.2, edit rng))
+  var paths = scattered(0.6, edit rng)
+  if rng.below(2) == 0 { paths.push(any_direct_wave(edit rng)) }
+  scene = Scene { band, paths, own_noise, hums: any_hums(count, band, edit rng) }
+  change = any_change(edit rng)
+  (scene.measured(between(10.0, 20.0, edit rng), change, edit rng), change)
+}
+
+fn only_hums(count: Size, seed: Int) -> Measurement {
+  var rng = random.new(seed)
+  band = any_band(edit rng)
+  scene = Scene { band, paths: [], own_noise: 1.0, hums: any_hums(count, band, edit rng) }
+  scene.measured(between(10.0, 20.0, edit rng), 0.0, edit rng)
+}
+
+test "a change is read right under any hum, or under none" {
+  (result, change) = under_hums(each(1, 0), each(0..50))
+  expect is_right(result, change)
+}
+
+test "stations that share nothing but a hum are never measured" {
+  expect only_hums(1, each(0..40)) is :unmeasured(_)
+}
+
+test "two hums can hide each other, but seldom do" {
+  set_time_limit(120s)
+  seeds = List.filled_by(40, seed => seed)
+  expect seeds
+      .map(seed => under_hums(2, seed))
+      .count(((result, change)) => is_right(result, change))
+    >= 35
+  expect seeds.count(seed => only_hums(2, seed) is :unmeasured(_)) >= 32
 }

@@ -27,7 +27,7 @@ None.
 14. A station whose clock error is given reads the same change as it would with a right clock, apart from
     noise.
 15. With no clock error, or one of 0, every answer is exactly as if the library had no clock errors.
-16. A direct wave doesn't pass for unchanged rock, within the limits that README.md gives.
+16. A direct wave or a hum doesn't pass for unchanged rock, within the limits that README.md gives.
 
 ## Other rules
 - Windows start at the day's start, by true time, and don't overlap. A part-window at the end isn't offered.
@@ -75,11 +75,12 @@ None.
   itself is refused unless it leaves three.
 - A match is poor if its correlation coefficient is below the caller's `min_quality`.
 - A match that's both poor and at the limit is called poor, even if a stretch beyond the limit is good.
-- Ringing is looked for only in a pair that the whole coda would measure. The rest of the coda then has to
+- Ringing and hums are looked for only in a pair that the whole coda would measure. The rest of the coda then has to
   pass every check again, so it can be `at_search_limit` too.
 - A `no_coda` result has the rest's quality if that's poor, and otherwise the whole coda's.
 - A direct wave is the reference's highest value before the coda, on each side of zero. So lags before the
   coda can decide what's left out, though they're never compared.
+- A hum is left in if leaving it out would leave under 40% of the coda's independent values.
 - A result is `too_uncertain` only if no other reason applies. An error that equals `max_error` passes.
 - An error is at most 1, which is wider than any search, and means that the stacks say nothing of the
   change. It isn't cut down to the search's own width.

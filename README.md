@@ -114,23 +114,37 @@ settings, and usually within a tenth of 1. Errors are rougher where the stacks h
   End the coda where its signal dies away.
 
 ## What doesn't move with the rock
-A strong direct wave rings on into the coda, at the band's two ends. That ringing matches the reference
-whatever the rock does, so it would make changed rock look calm.
+A strong direct wave rings on into the coda, at the band's two ends. A steady hum that both stations hear,
+such as a pump or a tremor, puts a tone there. Both match the reference whatever the rock does, so they
+would make changed rock look calm. A tone is taken for a hum if it has over a fifth of the match, or if it
+lags well behind the stretch that suits the others.
 
-**The rule:** if `rumble_measure` finds that in the coda, it leaves it out and measures again. The change,
+**The rule:** if `rumble_measure` finds either in the coda, it leaves it out and measures again. The change,
 quality and error are then those of the rest. If the rest is a poor match, or too little is left, the pair
 is unmeasured as `no_coda`. Too little is under 1% of the coda's energy, or under 40% of its independent
 values. A coda has 4 × its seconds × the band's width of those, which is 96 in the batch job.
 
-It works on the stacks alone, so saved references serve as they are. Such a pair takes two to four times as
-long to measure.
+It works on the stacks alone, so saved references serve as they are. Such a pair takes three to five times as
+long to measure as another.
 
 If a pair is often `no_coda`, start its coda later, make it longer, widen the band or combine more days.
+For a hum, you can also choose a band that leaves it out.
 
 These can still get through, and read as less change than there is:
 - A direct wave that isn't before the coda. Start the coda after it.
 - The ringing of a wave that's under 2.5 times the coda's highest value, or of any but the highest wave on
   each side of zero. That took up to a tenth off a change in trials, which could be four errors.
+- A hum that's neither loud nor clearly lagging. In trials, about one hum in 150 left a change over 3.5
+  errors off. A hum usually holds back all pairs alike, so a figure can be further off than its pairs.
+- Two or more hums, which can hide each other, above all if they're close together or the band is narrow.
+  With two, about one trial in ten was wrong. At most five are left out.
+- A hum that wanders by over about 0.01 Hz, or is so loud that it spreads over 0.05 Hz. With half-hour
+  windows, that's about 100 times the stations' noise.
+- A hum in a coda of under about 60 independent values. At 24, it's found only if it's most of the coda.
+
+Good pairs can be taken to have a hum too: about one in ten on noisy stations, and more if their waves fill
+little of the band. That makes the error a little larger. It cost up to one such pair in ten as `no_coda`,
+where the waves filled only 0.1 to 0.2 Hz and the coda lasted 40 s.
 
 ## Figures
 `rumble_summarize` takes the number of stations, from 2 to 100,000, a least number of pairs, and a list of

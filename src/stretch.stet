@@ -1,6 +1,7 @@
 // Finds the stretch that best matches a reference, and decides whether to believe it.
 
 import ./coda { Coda }
+import ./hums
 import ./problems { Problem }
 import ./ringing
 import ./scatter { Trial }
@@ -26,7 +27,7 @@ pub data Match {
   // The change in speed since the reference (dv/v), as a fraction. It's positive if waves got
   // faster.
   change: F64,
-  // The correlation coefficient at that stretch, apart from any ringing that was left out. A
+  // The correlation coefficient at that stretch, apart from any ringing or hum that was left out. A
   // perfect match is 1.
   quality: F64,
   // One standard deviation of the change, as a fraction, from the noise in both stacks. It's
@@ -167,7 +168,9 @@ spec fn is_sensible(search: Search, band: Band) -> Bool {
 
 spec fn quality_at(reference: Stack, current: Stack, search: Search, change: F64) -> F64 {
   coda = lags_asked_for(search, reference.lag_step_seconds) else return F64.nan()
-  moving_part(coda, reference).quality(reference.values, current.values, change)
+  (whole, _) = best_match(coda, reference.values, current.values, search.max_change)
+  moving_part(coda, reference, current, whole.change, search.max_change)
+    .quality(reference.values, current.values, change)
 }
 
 spec fn slowest_look(stack: Stack, search: Search) -> F64 {
@@ -218,14 +221,15 @@ fn judge_twice(
   min_quality: F64,
 ) -> Measurement {
   claim if result is :measured(found) {
-    rest = moving_part(coda, reference)
+    (whole, _) = best_match(coda, reference.values, current.values, max_change)
+    rest = moving_part(coda, reference, current, whole.change, max_change)
     found.quality >= min_quality
       and is_best(rest, reference.values, current.values, max_change, found)
   }
 
   first = judge(coda, reference, current, max_change, min_quality)
   :measured(whole) = first else return first
-  rest = moving_part(coda, reference)
+  rest = moving_part(coda, reference, current, whole.change, max_change)
   if rest.left_out.is_empty() { return first }
   if not rest.has_room(reference.band_share()) or rest.is_drowned(reference.values) {
     return as_no_coda(first)
@@ -241,11 +245,18 @@ fn judge_twice(
   }
 }
 
-// Returns the coda without what doesn't move with the rock.
-fn moving_part(take coda: Coda, reference: Stack) -> Coda {
+// Returns the coda without what doesn't move with the rock. `change` is the best for all of it.
+fn moving_part(
+  take coda: Coda,
+  reference: Stack,
+  current: Stack,
+  change: F64,
+  max_change: F64,
+) -> Coda {
   claim result.first == (old coda).first and result.last == (old coda).last
 
   ringing.leave_out(edit coda, reference)
+  hums.leave_out(edit coda, reference, current, change, max_change)
   coda
 }
 
@@ -266,7 +277,8 @@ fn judge(
   min_quality: F64,
 ) -> Measurement {
   claim if result is :measured(found) {
-    found.quality >= min_quality
+    identical(found.change, best_match(coda, reference.values, current.values, max_change).0.change)
+      and found.quality >= min_quality
       and is_best(coda, reference.values, current.values, max_change, found)
   }
 

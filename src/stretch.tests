@@ -263,7 +263,11 @@ test "a good match is measured exactly when nothing beyond the limit matches as 
   )
 
   (inside, beyond) = plain_bests(before, after, late.max_change)
-  match measure(before, after, late) {
+
+  // A blend's tones needn't keep in step, so `measure` may go on to leave one out as a hum.
+  whole = judge(Coda { first: 960, last: 1280 }, before, after, late.max_change, late.min_quality)
+  expect whole is :measured(_) or measure(before, after, late) == whole
+  match whole {
     :measured(found) => expect inside > beyond - 1e-8 and found.quality.is_near(inside, 1e-8)
     :unmeasured(why) => {
       // A top in the last half step of the search gets the limit's own quality.

@@ -108,6 +108,17 @@ export fn measure(reference: Stack, current: Stack, search: Search) -> Measureme
           == (why.quality is some(quality) and not quality >= search.min_quality))
   }
 
+  // Nor is a pair called poor if it matches well at either far end of the look beyond the limit.
+  claim if succeeds
+      and result is :unmeasured(why)
+      and why.reason is :poor_match
+      and search.max_change < 0.05 {
+    lags_asked_for(search, reference.lag_step_seconds) is some(coda)
+      and coda.quality(reference.values, current.values, 0.05) < search.min_quality
+      and coda.quality(reference.values, current.values, slowest_look(reference, search))
+        < search.min_quality
+  }
+
   if not (reference.is_valid() and current.is_valid()) { fail :bad_stack }
   if not current.is_like(reference) { fail :mismatched_stacks }
   if not 0.0 < search.max_change <= 0.5 { fail :bad_max_change }
@@ -227,6 +238,10 @@ fn judge_twice(
       and is_best(rest, reference.values, current.values, max_change, found)
   }
 
+  claim if result is :unmeasured(why) and why.reason is :poor_match and max_change < 0.05 {
+    ends_are_below(coda, reference.values, current.values, min_quality)
+  }
+
   first = judge(coda, reference, current, max_change, min_quality)
   :measured(whole) = first else return first
   rest = moving_part(coda, reference, current, whole.change, max_change)
@@ -280,6 +295,10 @@ fn judge(
     identical(found.change, best_match(coda, reference.values, current.values, max_change).0.change)
       and found.quality >= min_quality
       and is_best(coda, reference.values, current.values, max_change, found)
+  }
+
+  claim if result is :unmeasured(why) and why.reason is :poor_match and max_change < 0.05 {
+    ends_are_below(coda, reference.values, current.values, min_quality)
   }
 
   (best, rivals) = best_match(coda, reference.values, current.values, max_change)

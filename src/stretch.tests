@@ -273,9 +273,36 @@ test "a good match is measured exactly when nothing beyond the limit matches as 
       // A top in the last half step of the search gets the limit's own quality.
       quality = why.quality else panic("the stacks have windows")
       expect inside - 0.002 <= quality <= inside + 1e-8
-      expect why.reason == if quality < late.min_quality { :poor_match } else { :at_search_limit }
+      is_poor = max(quality, beyond) < late.min_quality
+      expect why.reason == if is_poor { :poor_match } else { :at_search_limit }
       expect why.reason is :poor_match or beyond > quality - 1e-8
     }
+  }
+}
+
+test "a pair is called poor exactly when no stretch in sight reaches the least quality" (
+  seed: u8,
+  amount: i16,
+  share: u8,
+) {
+  // The change is beyond the limit, in sight or not, and other rock spoils the match a little or a
+  // lot.
+  past = 0.05 * F64(amount) / 32768.0
+  (change, reach) = (if amount < 0 { past - 0.01 } else { past + 0.01 }, each(82, 86))
+  before = rock(Int(seed), 0.0, reach)
+  after = blend(rock(Int(seed), change, reach), rock(256, 0.0, reach), F64(share) / 400.0)
+  (inside, beyond) = plain_bests(before, after, late.max_change)
+  if inside > beyond { return }
+
+  for (min_quality, reason) in [
+    (beyond - 1e-7, Doubt.at_search_limit),
+    (beyond + 1e-7, Doubt.poor_match),
+  ] {
+    if not 0.0 < min_quality <= 1.0 { continue }
+    expect measure(before, after, Search { ..late, min_quality }) is :unmeasured(why)
+      and why.reason == reason
+      and why.quality is some(quality)
+      and inside - 0.002 <= quality <= inside + 1e-8
   }
 }
 

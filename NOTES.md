@@ -28,6 +28,8 @@ None.
     noise.
 15. With no clock error, or one of 0, every answer is exactly as if the library had no clock errors.
 16. A direct wave or a hum doesn't pass for unchanged rock, within the limits that README.md gives.
+17. A pair with a good match beyond the search limit, as far as the look reaches, is never called a poor
+    match.
 
 ## Other rules
 - Windows start at the day's start, by true time, and don't overlap. A part-window at the end isn't offered.
@@ -74,7 +76,7 @@ None.
 - The look beyond the search limit reads a stack up to about one lag step from its end. The search
   itself is refused unless it leaves three.
 - A match is poor if its correlation coefficient is below the caller's `min_quality`.
-- A match that's both poor and at the limit is called poor, even if a stretch beyond the limit is good.
+- A match that's both poor and at the limit is called poor, unless a stretch beyond the limit is good.
 - Ringing and hums are looked for only in a pair that the whole coda would measure. The rest of the coda then has to
   pass every check again, so it can be `at_search_limit` too.
 - A `no_coda` result has the rest's quality if that's poor, and otherwise the whole coda's.

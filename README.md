@@ -157,6 +157,10 @@ station's is from the pairs that include it. Each counts its pairs, and then the
    larger of √(1 / Σw) and √(Σw(change − mean)² / ((n − 1)Σw)), so pairs that disagree widen it, even past
    the search's `max_error`. One pair alone keeps its own error.
 
+**A figure speaks only for its measured pairs.** Rock that changed by more than the look beyond the limit
+reaches, or unevenly along a pair's paths, gives a `poor_match`, and the other pairs can still give a calm
+figure. So read a figure's counts with it.
+
 A list is refused if it has a station that's out of range or paired with itself, a pair that's there twice,
 a change beyond ±0.5, or an error that isn't finite and at least one part in a million. A million pairs
 take about 0.3 s.
@@ -164,8 +168,9 @@ take about 0.3 s.
 ## Changes beyond the search limit
 A large change can match a whole cycle off, and look like a small one. So before `rumble_measure`
 reports a change, it looks beyond the search limit, out to 5% on each side. If a stretch there matches
-as well or better, the result is `at_search_limit`, with the best quality inside the search. A search of
-5% or more has no such look.
+as well or better, the result is `at_search_limit`, with the best quality inside the search. It also
+looks there before it calls a match poor, and the result is `at_search_limit` if a stretch there reaches
+`min_quality`. A search of 5% or more has no such look.
 
 For the whole look, the stacks have to reach `coda_end_seconds / 0.95`, and two lag steps more. For a
 coda that ends at 80 s, a `max_lag_seconds` of 85 is enough at 1 Hz. Shorter stacks aren't refused. They

@@ -35,10 +35,10 @@ pub data Match {
   error: F64,
 }
 
-// `no_windows` means that one of the stacks has no used window. A match that's both poor and at the
-// search limit is called poor, and one is `too_uncertain` only if no other reason applies.
-// `no_coda` means that the stacks match only by something that can't show a change. C sees these as
-// numbers, so a new one goes last.
+// `no_windows` means that one of the stacks has no used window. A match that's poor inside the
+// search is `at_search_limit` if a stretch beyond the limit is good. `no_coda` means that the
+// stacks match only by something that can't show a change. A result is `too_uncertain` only if no
+// other reason applies. C sees these as numbers, so a new one goes last.
 pub type Doubt = no_windows | poor_match | at_search_limit | too_uncertain | no_coda
 
 pub data Unmeasured {
@@ -103,9 +103,11 @@ export fn measure(reference: Stack, current: Stack, search: Search) -> Measureme
   // A good match isn't called poor, and a stack with windows isn't called empty.
   claim if succeeds and result is :unmeasured(why) {
     (why.reason is :no_windows) == (reference.windows.used == 0 or current.windows.used == 0)
-      and (why.reason is :no_coda
-        or (why.reason is :poor_match)
-          == (why.quality is some(quality) and not quality >= search.min_quality))
+      and if why.quality is some(quality) and not quality >= search.min_quality {
+        why.reason is :poor_match | :at_search_limit | :no_coda
+      } else {
+        why.reason is not :poor_match
+      }
   }
 
   // Nor is a pair called poor if it matches well at either far end of the look beyond the limit.
@@ -303,7 +305,10 @@ fn judge(
 
   (best, rivals) = best_match(coda, reference.values, current.values, max_change)
   if not best.quality >= min_quality {
-    :unmeasured(Unmeasured { reason: :poor_match, quality: best.quality })
+    // A large change matches poorly inside the search, and a figure has to hear of it.
+    is_beyond = is_matched_beyond(coda, reference.values, current.values, max_change, min_quality)
+    reason: Doubt = if is_beyond { :at_search_limit } else { :poor_match }
+    :unmeasured(Unmeasured { reason, quality: best.quality })
   } else if not best.change.abs() < max_change
       or is_matched_beyond(coda, reference.values, current.values, max_change, best.quality) {
     :unmeasured(Unmeasured { reason: :at_search_limit, quality: best.quality })

@@ -168,7 +168,7 @@ test "a large change that matches a cycle off isn't reported as nearly none" {
   (change, reason, quality) = each(
     (-0.016, Doubt.at_search_limit, "0.72"),
     (0.018, Doubt.at_search_limit, "0.70"),
-    (-0.032, Doubt.poor_match, "0.26"),
+    (-0.032, Doubt.at_search_limit, "0.26"),
   )
   expect measure(chord(0.0), chord(change), late) is :unmeasured(why)
     and why.reason == reason

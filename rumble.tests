@@ -69,6 +69,31 @@ test "a station may be paired with itself" {
   expect day.correlate(station, station).values[256].is_near(1.0, 1e-12)
 }
 
+test "one recording is never measured against itself, whatever its gain, band and coda" (
+  seed: u8,
+  low: u8,
+  start: u8,
+  gain: i8,
+) {
+  if gain == 0 { return }
+
+  low_hz = 0.3 + 0.4 * F64(low) / 256.0
+  settings = Settings { ..small, band: Band { low_hz, high_hz: 1.0 } }
+  [reference, current] = [noise(Int(seed), day_size), noise(256, day_size)].map(samples => {
+    scaled = samples.map(x => F32(gain) / 7.0 * x + 100.0)
+    correlate_two(Recording { samples }, Recording { samples: scaled }, settings)
+  }) else panic("there are two days")
+
+  search = stretch.Search {
+    coda_start_seconds: F64(start % 40) / 4.0,
+    coda_end_seconds: 15.0,
+    max_change: 0.01,
+    min_quality: 0.6,
+  }
+
+  expect stretch.measure(reference, current, search) is :unmeasured(why) and why.reason is :no_coda
+}
+
 type Mishap = nothing | marked_gap | not_a_number | earthquake | dead
 
 // Spoils some of the first three windows, which leaves most of the day as background.

@@ -90,6 +90,11 @@ export fn measure(reference: Stack, current: Stack, search: Search) -> Measureme
       and judge(coda, reference, current, search.max_change, search.min_quality) is :measured(_)
   }
 
+  // A recording against itself is never measured. Its stack is 1 at lag 0, or -1 if it's upside down.
+  claim if succeeds and result is :measured(_) {
+    every stack in [reference, current] { -0.999 < stack.values[stack.values.size / 2] < 0.999 }
+  }
+
   // Its error is finite, and at least one part in a million.
   claim if succeeds and result is :measured(found) {
     found.error.is_finite() and found.error >= 1e-6

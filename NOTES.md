@@ -27,7 +27,8 @@ None.
 14. A station whose clock error is given reads the same change as it would with a right clock, apart from
     noise.
 15. With no clock error, or one of 0, every answer is exactly as if the library had no clock errors.
-16. A direct wave or a hum doesn't pass for unchanged rock, within the limits that README.md gives.
+16. A direct wave, a hum or a station's own echo doesn't pass for unchanged rock, within the limits that
+    README.md gives.
 17. A pair with a good match beyond the search limit, as far as the look reaches, is never called a poor
     match.
 
@@ -83,6 +84,8 @@ None.
 - A direct wave is the reference's highest value before the coda, on each side of zero. So lags before the
   coda can decide what's left out, though they're never compared.
 - A hum is left in if leaving it out would leave under 40% of the coda's independent values.
+- A stack is a recording against itself if it's 0.999 or more at lag 0, with either sign. If either stack
+  is, the pair is `no_coda`, before any reason but `no_windows`.
 - A result is `too_uncertain` only if no other reason applies. An error that equals `max_error` passes.
 - An error is at most 1, which is wider than any search, and means that the stacks say nothing of the
   change. It isn't cut down to the search's own width.

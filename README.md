@@ -46,6 +46,9 @@ out/rumble.h describes every type and field.
 - All of a day's stations have to start at the same time by their own clocks, and have the same number
   of samples. Mark what's missing as a gap, or as NaN.
 - A stack doesn't know its stations, so keep each reference with its pair, in the same order.
+- **One station alone can't be watched.** Whitening makes its stack with itself the same whatever the rock
+  does. It can be correlated for its counts, but it's always unmeasured as `no_coda`. So is one recording
+  that's added under two numbers, at any gain. If the copy is shifted in time, it's just a direct wave.
 - If shaking may last for over half of a station's usable day, give the station a `ceiling`.
   Without one, that shaking passes as the background. Time is counted in blocks of up to 4 s.
 - If a sensor may die without being marked as a gap, give its station a `floor`. A window with no swing

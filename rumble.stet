@@ -48,7 +48,7 @@ export fn Day.add_station(edit self, recording: Recording) -> Int fails Problem 
 }
 
 // Averages the correlations of the windows that were quiet at both stations. The two may be the
-// same.
+// same, for the counts, but such a stack can't show a change and is never measured.
 export fn Day.correlate(self, first: Int, second: Int) -> Stack fails Problem {
   claim succeeds == (0 <= first < @stations.size and 0 <= second < @stations.size)
 

@@ -44,6 +44,11 @@ pub fn Stack.band_in_steps(self) -> (F64, F64) {
   (@band.low_hz * @lag_step_seconds, @band.high_hz * @lag_step_seconds)
 }
 
+// Whether this is one recording against itself, at any gain. Only that has all its phases in step
+// at lag 0. Whitening leaves nothing but phases, so such a stack is the same whatever the rock
+// does.
+pub fn Stack.is_echo(self) -> Bool { not @at(0).abs() < 0.999 }
+
 // Averages one pair's stacks from several days, to make a reference or a steadier result. Each used
 // window counts the same, and the counts are added up.
 export fn combine(stacks: [Stack]) -> Stack fails Problem {

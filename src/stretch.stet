@@ -90,7 +90,8 @@ export fn measure(reference: Stack, current: Stack, search: Search) -> Measureme
       and judge(coda, reference, current, search.max_change, search.min_quality) is :measured(_)
   }
 
-  // A recording against itself is never measured. Its stack is 1 at lag 0, or -1 if it's upside down.
+  // A recording against itself is never measured. Its stack is 1 at lag 0, or -1 if it's upside
+  // down.
   claim if succeeds and result is :measured(_) {
     every stack in [reference, current] { -0.999 < stack.values[stack.values.size / 2] < 0.999 }
   }
@@ -250,6 +251,8 @@ fn judge_twice(
   }
 
   first = judge(coda, reference, current, max_change, min_quality)
+  if reference.is_echo() or current.is_echo() { return as_no_coda(first) }
+
   :measured(whole) = first else return first
   rest = moving_part(coda, reference, current, whole.change, max_change)
   if rest.left_out.is_empty() { return first }

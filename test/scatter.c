@@ -1,0 +1,95 @@
+// Tests errors against the real scatter in wide bands, whose stacks are too long for Stet's own tests.
+#include <string.h>
+
+#include "draws.h"
+#include "rumble.h"
+
+enum { COSINES = 200, NOISE_COSINES = 600, MOST_VALUES = 8000 };
+static const double truth = 0.001;
+
+// The signal is equal cosines in part of the band, and doesn't die away. Each stack's noise is even over
+// the whole band, and its size is a share of the signal's RMS.
+typedef struct {
+  rumble_Band band, signal;
+  double noise[2], coda_end_seconds;
+} Setting;
+
+// Each of a cosine's values follows from the two before, which is far quicker than `cos`.
+static void add_cosine(double *values, int side, double turn, double phase, double size) {
+  double factor = 2 * cos(turn), last = size * cos(phase - turn * (side + 1)), next = size * cos(phase - turn * side);
+  for (int i = 0; i <= 2 * side; i++) {
+    values[i] += next;
+    double after = factor * next - last;
+    last = next;
+    next = after;
+  }
+}
+
+static double between(double low, double high, uint64_t *state) { return low + (high - low) * uniform(state); }
+
+static rumble_Measurement draw(Setting setting, uint64_t *state) {
+  static double values[2][MOST_VALUES];
+  double step = 1 / (16 * setting.band.high_hz), size = 0.005;
+  int side = (int)((setting.coda_end_seconds / 0.95 + 1) / step);
+  EXPECT(2 * side < MOST_VALUES);
+  memset(values, 0, sizeof values);
+  for (int i = 0; i < COSINES; i++) {
+    double turn = 2 * M_PI * step * between(setting.signal.low_hz, setting.signal.high_hz, state);
+    double phase = between(0, 2 * M_PI, state);
+    add_cosine(values[0], side, turn, phase, size);
+    add_cosine(values[1], side, turn * (1 + truth), phase, size);
+  }
+
+  rumble_Stack stacks[2];
+  for (int which = 0; which < 2; which++) {
+    for (int i = 0; i < NOISE_COSINES; i++) {
+      double turn = 2 * M_PI * step * between(setting.band.low_hz, setting.band.high_hz, state);
+      double phase = between(0, 2 * M_PI, state), share = sqrt((double)COSINES / NOISE_COSINES);
+      add_cosine(values[which], side, turn, phase, setting.noise[which] * size * share * gaussian(state));
+    }
+
+    stacks[which] = (rumble_Stack){
+      .windows = {.offered = 1, .used = 1},
+      .band = setting.band,
+      .lag_step_seconds = step,
+      .values = {values[which], (size_t)(2 * side + 1), 0},
+    };
+  }
+
+  rumble_Search search = {
+    .coda_start_seconds = 10,
+    .coda_end_seconds = setting.coda_end_seconds,
+    .max_change = 0.01,
+    .min_quality = 0.6,
+  };
+  rumble_MeasurementOrProblem result = rumble_measure(&stacks[0], &stacks[1], &search);
+  EXPECT(result.kind == rumble_MeasurementOrProblem_ok);
+  return result.ok;
+}
+
+static void expect_honest_errors(Setting setting, int trials, uint64_t *state) {
+  int measured = 0;
+  double squares = 0;
+  for (int trial = 0; trial < trials; trial++) {
+    rumble_Measurement result = draw(setting, state);
+    if (result.kind != rumble_Measurement_measured) continue;
+    measured++;
+    squares += pow((result.measured.change - truth) / result.measured.error, 2);
+  }
+
+  double ratio = sqrt(squares / measured);
+  printf("signal from %.2f to %.2f Hz in a band to %.2f Hz: %d of %d measured, scatter over error %.2f\n",
+         setting.signal.low_hz, setting.signal.high_hz, setting.band.high_hz, measured, trials, ratio);
+  EXPECT(10 * measured >= 9 * trials && ratio >= 0.67 && ratio <= 1.5);
+}
+
+static void test_a_signal_at_the_low_end_of_a_wide_band(void) {
+  uint64_t state = 1;
+  for (int high_hz = 3; high_hz >= 1; high_hz--) {
+    expect_honest_errors((Setting){{0.1, high_hz}, {0.1, 0.3}, {0.6, 0.6}, 60}, 300, &state);
+  }
+}
+
+int main(void) {
+  test_a_signal_at_the_low_end_of_a_wide_band();
+}

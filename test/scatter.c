@@ -67,7 +67,7 @@ static rumble_Measurement draw(Setting setting, uint64_t *state) {
   return result.ok;
 }
 
-static void expect_honest_errors(Setting setting, int trials, uint64_t *state) {
+static void expect_honest_errors(Setting setting, int trials, int least_measured, uint64_t *state) {
   int measured = 0;
   double squares = 0;
   for (int trial = 0; trial < trials; trial++) {
@@ -80,16 +80,34 @@ static void expect_honest_errors(Setting setting, int trials, uint64_t *state) {
   double ratio = sqrt(squares / measured);
   printf("signal from %.2f to %.2f Hz in a band to %.2f Hz: %d of %d measured, scatter over error %.2f\n",
          setting.signal.low_hz, setting.signal.high_hz, setting.band.high_hz, measured, trials, ratio);
-  EXPECT(10 * measured >= 9 * trials && ratio >= 0.67 && ratio <= 1.5);
+  EXPECT(measured >= least_measured && ratio >= 0.67 && ratio <= 1.5);
 }
 
 static void test_a_signal_at_the_low_end_of_a_wide_band(void) {
   uint64_t state = 1;
   for (int high_hz = 3; high_hz >= 1; high_hz--) {
-    expect_honest_errors((Setting){{0.1, high_hz}, {0.1, 0.3}, {0.6, 0.6}, 60}, 300, &state);
+    expect_honest_errors((Setting){{0.1, high_hz}, {0.1, 0.3}, {0.6, 0.6}, 60}, 300, 270, &state);
+  }
+}
+
+// Each band has a signal at its bottom, one at its top, and three between.
+static void test_a_signal_anywhere_in_any_band(void) {
+  uint64_t state = 2;
+  for (int band = 0; band < 3; band++) {
+    double low_hz = between(0.1, 0.2, &state), high_hz = between(1 + band, 1.5 + band, &state);
+    for (int place = 0; place <= 4; place++) {
+      double width = between(0.2, 0.3, &state), from = low_hz * pow((high_hz - width) / low_hz, place / 4.0);
+      Setting setting = {.band = {low_hz, high_hz}, .signal = {from, from + width}};
+      for (int which = 0; which < 2; which++) setting.noise[which] = between(0.4, 0.6, &state);
+      setting.coda_end_seconds = between(50, 60, &state);
+
+      // So narrow a signal is taken for a hum now and then, as README.md says.
+      expect_honest_errors(setting, 100, 85, &state);
+    }
   }
 }
 
 int main(void) {
+  test_a_signal_anywhere_in_any_band();
   test_a_signal_at_the_low_end_of_a_wide_band();
 }

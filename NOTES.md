@@ -14,9 +14,10 @@ None.
    matches as well or better.
 8. A window that stays at or under its station's floor never enters an average or a background.
 9. A measured change has an error that's finite, and at least one part in a million. Where noise is even
-   over the band and the lags, the real scatter is within a factor of 1.5 of it. It may miss that factor
-   where the stacks hardly tell the change, in the three ways that README.md lists: a coda near the
-   shortest allowed, a peak a cycle off that's nearly as good, and a coda that's mostly noise in both stacks.
+   over the band and the lags, the real scatter is within a factor of 1.5 of it, wherever in the band the
+   signal lies. It may miss that factor where the stacks hardly tell the change, in the three ways that
+   README.md lists: a coda near the shortest allowed, a peak a cycle off that's nearly as good, and a coda
+   that's mostly noise in both stacks.
 10. No pair's change is reported with an error above its search's `max_error`. That limits pairs only,
     and never withholds a figure.
 11. An unmeasured pair never enters a figure's change or error, and a figure's change lies between its

@@ -95,6 +95,10 @@ and the search alone, and covers the noise in both. It grows if another peak ins
 off, matches nearly as well. If part of the coda was left out (see below), it also covers 15% of how far that
 moved the change. It's never below one part in a million.
 
+If the signal fills only the low end of the band, the noise above it can move the best stretch a long way.
+The error then includes how far that is from the best stretch for the signal's own frequencies, so it varies
+more from day to day. A band that ends where the signal does gives a much closer change.
+
 Give a search a `max_error`, and a change with a larger error is unmeasured as `too_uncertain`, unless
 another reason applies. A `max_error` has to be finite and above 0.
 

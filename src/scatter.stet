@@ -2,6 +2,8 @@
 
 import math
 
+import ./cutoff { Filtered }
+
 // The search finds a stretch no more closely than this, even without noise.
 pub const min_error = 1e-6
 
@@ -9,7 +11,7 @@ pub const min_error = 1e-6
 const no_information = 1.0
 
 // Leverage counts as the signal's if it's this many standard deviations above what noise gives.
-const significance = 5.0
+pub const significance = 5.0
 
 // The two stacks' values at one lag of the coda, once the current one is stretched to match.
 pub data Overlay { lag: Int, reference: F64, current: F64 }
@@ -23,12 +25,22 @@ pub data Trial { change: F64, quality: F64 }
 data Move { distance: F64, reference: F64, current: F64 }
 
 // Returns one standard deviation of the best change. Whatever doesn't match is taken as noise
-// that's even over the lags, and over a band that's `band_share` of all the frequencies. It can
-// move the peak in quality, or make it the wrong one among its `rivals`.
-pub fn error_of(overlay: [Overlay], band_share: F64, best: Trial, rivals: [Trial]) -> F64 {
+// that's even over the lags, and over a band that's `band_share` of all the frequencies and ends at
+// `band_top` of them. It can move the peak in quality, or make it the wrong one among its `rivals`.
+pub fn error_of(
+  overlay: [Overlay],
+  band_top: F64,
+  band_share: F64,
+  best: Trial,
+  rivals: [Trial],
+) -> F64 {
   claim 1e-6 <= result <= 1.0
 
-  within_peak = shift_of_peak(overlay, band_share, best)
+  within_peak = match cutoff.signal_only(overlay, band_top, band_share, best.quality) {
+    some(signal) => distance_from_signal(signal, best.change)
+    none => shift_of_peak(overlay, band_share, best)
+  }
+
   bounded(within_peak.hypot(skip_between_peaks(best, rivals, F64(overlay.size) * band_share)))
 }
 
@@ -83,6 +95,31 @@ fn shift_of_peak(overlay: [Overlay], band_share: F64, peak: Trial) -> F64 {
   through_noise = harmonic_mean(in_reference, in_current) / (1.0 + quality)
   noise = unexplained(quality) / (F64(overlay.size) * band_share)
   (1.0 + peak.change) * (noise * (through_signal + through_noise)).sqrt() / curvature
+}
+
+// Noise above the signal's frequencies ripples the peak in quality, and the search stops on a
+// ripple. That's far sharper than the peak, so its shape says nothing of the error. Instead, this
+// finds how far away the signal alone has its top, and adds the error of that.
+fn distance_from_signal(signal: Filtered, change: F64) -> F64 {
+  overlay = signal.overlay
+  scale = math.sum_of(overlay, at => at.reference.powi(2)).sqrt()
+    * math.sum_of(overlay, at => at.current.powi(2)).sqrt()
+  var tilt = 0.0
+  for i in 1..overlay.size {
+    (before, after) = (overlay[i - 1], overlay[i])
+    if after.lag != before.lag + 1 { continue }
+
+    turn = before.reference * after.current - after.reference * before.current
+    tilt += (F64(before.lag) + 0.5) * turn / (2.0 * scale)
+  }
+
+  curvature = math.sum_of(moves_of(overlay), move => move.reference * move.current)
+  if curvature <= 0.0 { return no_information }
+
+  offset = tilt / curvature
+  quality = math.sum_of(overlay, at => at.reference * at.current) / scale + tilt * offset / 2.0
+  shift_of_peak(overlay, signal.band_share, Trial { change, quality })
+    .hypot((1.0 + change) * offset)
 }
 
 // Returns the moves in order of their distance. Slopes are taken between neighbors in the coda, so

@@ -174,7 +174,7 @@ test "stacks that a stretch doesn't move, or moves apart, say nothing of the cha
     Overlay { lag, reference: 1.0 + slope * F64(lag), current: 1.0 - slope * F64(lag) }
   })
 
-  expect error_of(overlay, 0.075, Trial { change: 0.0, quality: each(0.9, 1.0) }, []) == 1.0
+  expect error_of(overlay, 0.125, 0.075, Trial { change: 0.0, quality: each(0.9, 1.0) }, []) == 1.0
 }
 
 // Returns the current stack for a change, with one draw of noise of this size.

@@ -322,7 +322,9 @@ fn judge(
     :unmeasured(Unmeasured { reason: :at_search_limit, quality: best.quality })
   } else {
     overlay = coda.overlay(reference.values, current.values, best.change)
-    error = scatter.error_of(overlay, coda.share_left(reference.band_share()), best, rivals)
+    (_, high) = reference.band_in_steps()
+    error =
+      scatter.error_of(overlay, 2.0 * high, coda.share_left(reference.band_share()), best, rivals)
     :measured(Match { change: best.change, quality: best.quality, error })
   }
 }

@@ -14,15 +14,15 @@ typedef struct {
   double noise[2], coda_end_seconds;
 } Setting;
 
-// Each of a cosine's values follows from the two before, which is far quicker than `cos`.
+// Each of a cosine's values follows from two earlier ones, which is far quicker than `cos`. They're a
+// stride apart, so that the loop can use vectors.
 static void add_cosine(double *values, int side, double turn, double phase, double size) {
-  double factor = 2 * cos(turn), last = size * cos(phase - turn * (side + 1)), next = size * cos(phase - turn * side);
-  for (int i = 0; i <= 2 * side; i++) {
-    values[i] += next;
-    double after = factor * next - last;
-    last = next;
-    next = after;
-  }
+  enum { STRIDE = 16 };
+  static double wave[MOST_VALUES];
+  double factor = 2 * cos(STRIDE * turn);
+  for (int i = 0; i < 2 * STRIDE; i++) wave[i] = size * cos(phase + turn * (i - side));
+  for (int i = 2 * STRIDE; i <= 2 * side; i++) wave[i] = factor * wave[i - STRIDE] - wave[i - 2 * STRIDE];
+  for (int i = 0; i <= 2 * side; i++) values[i] += wave[i];
 }
 
 static double between(double low, double high, uint64_t *state) { return low + (high - low) * uniform(state); }

@@ -125,8 +125,13 @@ const loud_values = 18.0
 const often_in_step = 0.72
 const all_in_step = 0.9
 
+// A coda that dies away early can be in step too, but seldom with this share of the match.
+const telling_share = 0.35
+
 // With this share of the match in a few close tones, the waves may just have a narrow band.
+// With `lone_share`, there's little else in the stacks.
 const narrow_share = 0.58
+const lone_share = 0.8
 
 // Returns the loudest tone, if that's a hum.
 fn Spectrum.loud_hum(self, is_first: Bool) -> Int? {
@@ -138,12 +143,18 @@ fn Spectrum.loud_hum(self, is_first: Bool) -> Int? {
   if matched > narrow_share * whole and in_step < often_in_step * matched { return none }
 
   // A very loud hum spreads over the tones nearby. That can be chance, so it counts for half,
-  // unless they're all in step or may be the edge of a hum that's been found. They're always in
-  // step in a stack that's the same on both sides of zero.
+  // unless they're large and all in step, or may be the edge of a hum that's been found. They're
+  // always in step in a stack that's the same on both sides of zero.
+  spread = in_step / @overlap
   is_symmetric = math.sum_of(@tones, tone => tone.phase.re) > all_in_step * whole
-  is_telling = not is_first or (in_step > all_in_step * matched and not is_symmetric)
-  share = max(@tones[peak].matched, (if is_telling { 1.0 } else { 0.5 }) * in_step / @overlap)
-  if share > loud_share and share * @values > loud_values { peak } else { none }
+  is_telling = spread > telling_share and in_step > all_in_step * matched and not is_symmetric
+  share = max(@tones[peak].matched, if is_telling or not is_first { spread } else { spread / 2.0 })
+
+  // Symmetric waves have half the independent values, so their tones are louder by chance. But a
+  // hum alone can make a stack symmetric too.
+  has_symmetric_waves = is_symmetric and is_first and matched < lone_share * whole
+  least = max(loud_share, loud_values / @values) * if has_symmetric_waves { 1.5 } else { 1.0 }
+  if share > least { peak } else { none }
 }
 
 // Tones lag if they'd rather be stretched less, by this many standard deviations. That does no harm

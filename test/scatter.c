@@ -1,4 +1,5 @@
 // Tests errors against the real scatter in wide bands, whose stacks are too long for Stet's own tests.
+#include <stdbool.h>
 #include <string.h>
 
 #include "draws.h"
@@ -12,6 +13,7 @@ static const double truth = 0.001;
 typedef struct {
   rumble_Band band, signal;
   double noise[2], coda_end_seconds;
+  bool is_signal_symmetric;
 } Setting;
 
 // Each of a cosine's values follows from two earlier ones, which is far quicker than `cos`. They're a
@@ -42,6 +44,10 @@ static rumble_Measurement draw(Setting setting, uint64_t *state) {
 
   rumble_Stack stacks[2];
   for (int which = 0; which < 2; which++) {
+    if (setting.is_signal_symmetric) {
+      for (int i = 0; i < side; i++) values[which][i] = values[which][2 * side - i];
+    }
+
     for (int i = 0; i < NOISE_COSINES; i++) {
       double turn = 2 * M_PI * step * between(setting.band.low_hz, setting.band.high_hz, state);
       double phase = between(0, 2 * M_PI, state), share = sqrt((double)COSINES / NOISE_COSINES);
@@ -86,8 +92,14 @@ static void expect_honest_errors(Setting setting, int trials, int least_measured
 static void test_a_signal_at_the_low_end_of_a_wide_band(void) {
   uint64_t state = 1;
   for (int high_hz = 3; high_hz >= 1; high_hz--) {
-    expect_honest_errors((Setting){{0.1, high_hz}, {0.1, 0.3}, {0.6, 0.6}, 60}, 300, 270, &state);
+    expect_honest_errors((Setting){{0.1, high_hz}, {0.1, 0.3}, {0.6, 0.6}, 60, false}, 300, 270, &state);
   }
+}
+
+// Such a signal has half as many independent values, so its tones look more like hums.
+static void test_a_narrow_signal_that_is_the_same_on_both_sides(void) {
+  uint64_t state = 3;
+  expect_honest_errors((Setting){{0.1, 1}, {0.1, 0.3}, {0.6, 0.6}, 60, true}, 300, 270, &state);
 }
 
 // Each band has a signal at its bottom, one at its top, and three between.
@@ -109,5 +121,6 @@ static void test_a_signal_anywhere_in_any_band(void) {
 
 int main(void) {
   test_a_signal_anywhere_in_any_band();
+  test_a_narrow_signal_that_is_the_same_on_both_sides();
   test_a_signal_at_the_low_end_of_a_wide_band();
 }

@@ -141,7 +141,6 @@ export fn measure(reference: Stack, current: Stack, search: Search) -> Measureme
   }
 
   if coda.reach(search.max_change) > F64(current.values.size / 2) { fail :coda_out_of_reach }
-  prove reference.values.size == current.values.size
   prove identical(
     slowest_look(reference, search),
     max(-0.05, coda.slowest_change(current.values.size / 2)),

@@ -79,8 +79,8 @@ None.
   itself is refused unless it leaves three.
 - A match is poor if its correlation coefficient is below the caller's `min_quality`.
 - A match that's both poor and at the limit is called poor, unless a stretch beyond the limit is good.
-- Ringing and hums are looked for only in a pair that the whole coda would measure. The rest of the coda then has to
-  pass every check again, so it can be `at_search_limit` too.
+- Ringing and hums are looked for only in a pair that the whole coda would measure. The rest of the coda
+  then has to pass every check again, so it can be `at_search_limit` too.
 - A `no_coda` result has the rest's quality if that's poor, and otherwise the whole coda's.
 - A direct wave is the reference's highest value before the coda, on each side of zero. So lags before the
   coda can decide what's left out, though they're never compared.

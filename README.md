@@ -150,7 +150,7 @@ These can still get through, and read as less change than there is:
 - A hum in a coda of under about 60 independent values. At 24, it's found only if it's most of the coda.
 
 Good pairs can be taken to have a hum too: about one in ten on noisy stations, and more if their waves fill
-little of the band. That makes the error a little larger. It cost up to one such pair in ten as `no_coda`,
+little of the band. That makes the error a little larger. It cost up to one such pair in eight as `no_coda`,
 where the waves filled only 0.1 to 0.2 Hz and the coda lasted 40 s.
 
 ## Figures
@@ -191,8 +191,8 @@ These can still match a cycle off, and come back as measured:
 
 A wider band, an earlier start to the coda or a higher `min_quality` makes each less likely.
 
-The look is about three quarters of the time that measuring takes. It's more if the coda is very long and
-the search is far narrower than 1%.
+The look is most of the time that measuring takes, above all if the coda is very long and the search is far
+narrower than 1%.
 
 ## What's proved
 These hold for every call that returns. They say which windows and results are used, and how they're
@@ -220,9 +220,15 @@ change is the rock's true change.
   else as flat. Combining days adds up each count.
 - **Unmeasured results.** A change is reported only if its quality reaches the minimum, it's inside the
   search limits, and it matches better than both limits do. If the search is under 5%, it also matches
-  better than both far ends of the look beyond them. Each quality is for the coda that you asked for.
-  These are only tested: that no other stretch matches better, that a good match is reported, that no lag
-  outside the coda counts, and how far the look goes on short stacks.
+  better than both far ends of the look beyond them. Each quality is for the coda that you asked for, less
+  any ringing or hum that was found, and the whole coda has to pass the same checks. Finding those, and
+  leaving them out, is only tested.
+  - No change is reported if either stack is 0.999 or more at lag 0, with either sign. That a recording
+    against itself gives such a stack is only tested.
+  - A pair isn't called a poor match if either far end of the look reaches the minimum quality. For the
+    stretches between them, that's only tested.
+  - These are only tested too: that no other stretch matches better, that a good match is reported, that no
+    lag outside the coda is compared, and how far the look goes on short stacks.
 - **Errors.** A pair's change has an error that's finite, at least one part in a million, and no more
   than any `max_error`. All that a `max_error` does is to turn the changes with larger errors into
   `too_uncertain`, with their quality.
@@ -251,11 +257,13 @@ change is the rock's true change.
     back as `at_search_limit`.
   - On the made-up volcano's noisy days, the reported percentage is within 0.02 of the truth. It hasn't
     been run on field data.
-- That a good match is measured exactly when no stretch beyond the limit matches as well. That's tried
-  against a plain search, to 1e-8 in quality.
+- That a good match of the whole coda passes exactly when no stretch beyond the limit matches as well. That's
+  tried against a plain search, to 1e-8 in quality. So is when a match is called poor, to 1e-7.
+- That a direct wave or a hum doesn't hide a change, and that a pair with nothing else is unmeasured. That's
+  tried on made-up days, and on stacks with drawn waves, hums and bands.
 - That the real scatter is within a factor of 1.5 of the error, with noise in one stack or both. That's
-  tried for codas that are long, short or mostly dead, for matches that skip cycles, and on the made-up
-  volcano's 435 pairs.
+  tried for codas that are long, short or mostly dead, for matches that skip cycles, for a narrow signal
+  anywhere in a wide band, and on the made-up volcano's 435 pairs.
 - A figure's change and error, against the plain formulas, and that the list's order only rounds them.
 - That good settings are accepted, and bad ones are refused, and which `rumble_Problem` a refusal gets.
 - The C side, with threads, and at the sizes above.

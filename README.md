@@ -5,7 +5,7 @@ It cuts each station's day into windows, rejects those with a gap, a large earth
 and whitens the rest. For each pair of stations, it averages the correlations of the windows that are quiet
 at both, which gives a *stack*. Then it finds the stretch of that stack that best matches a reference.
 Each change has an error, and a day's changes are summed up in a figure for the network and each station.
-Fetching data, saving references and raising warnings are the caller's jobs.
+Fetching data, saving references and raising warnings are the caller's jobs. The library opens no file.
 
 ## Build it and try it
     stet release --lib c rumble.stet -o out
@@ -212,7 +212,8 @@ change is the rock's true change.
   - The background is the median level of the station's windows that have no gap and aren't flat. With a
     ceiling, it's that of just the ones under the ceiling, if that's lower.
   - The check in the band sees the first and last 5% of a window faded. So under a loud swell, a short
-    earthquake there can pass as quiet, even a large one.
+    earthquake there can pass as quiet, even a large one. A 10 s earthquake of 50 times the background
+    passes in the first 10 s of a half-hour window, though not 10 s later. The average gets it just as faded.
 - **Averages.** A pair's stack is made from the windows that are quiet at both stations, all of them and
   no others.
 - **Counts.** Every whole window of the day is offered, and the used and rejected ones add up to that

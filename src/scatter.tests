@@ -1,12 +1,11 @@
 import math { tau }
 import random
 
+import ./rocks { dying, lag_step, measured, scaled, with_no_windows }
 import ./settings { Band }
 import ./stacks { Stack }
 import ./stretch { Doubt, Match, Search, Unmeasured, measure }
-import ./tally { Tally }
 
-const lag_step = 1.0 / 16.0
 const truth = -0.001
 
 const usual = Search {
@@ -14,31 +13,6 @@ const usual = Search {
   coda_end_seconds: 50.0,
   max_change: 0.01,
   min_quality: 0.5,
-}
-
-// Returns a stack of 61 tones from `low_hz` to 1 Hz, which die away.
-fn dying(
-  change: F64,
-  decay_seconds: F64 = 25.0,
-  reach_seconds: Size = 60,
-  low_hz: F64 = 0.4,
-) -> Stack {
-  side = 16 * reach_seconds
-  values = List.filled_by(2 * side + 1, i => {
-    seconds = F64(i - side) * lag_step * (1.0 + change)
-    tones = List.filled_by(
-      61,
-      k => (tau * (low_hz + (1.0 - low_hz) * F64(k) / 60.0) * seconds + F64(k * k)).cos(),
-    )
-    (-seconds.abs() / decay_seconds).exp() * math.sum(tones) / 61.0
-  })
-
-  Stack {
-    windows: Tally { offered: 1, used: 1 },
-    band: Band { low_hz, high_hz: 1.0 },
-    lag_step_seconds: lag_step,
-    values,
-  }
 }
 
 // Adds 200 cosines in the band, whose sum has an RMS of `size`.
@@ -62,11 +36,6 @@ fn noisy(stack: Stack, size: F64, edit rng: random.Rng) -> Stack {
   Stack { ..stack, values }
 }
 
-fn measured(reference: Stack, current: Stack, search: Search = usual) -> Match {
-  :measured(found) = measure(reference, current, search) else panic("it wasn't measured")
-  found
-}
-
 // Returns the RMS of how far the changes are from the truth, and of that over their errors. It
 // draws noise of these sizes in the reference and the current stack.
 fn spread(
@@ -88,9 +57,9 @@ fn spread(
 }
 
 test "with no noise, the error is about one part in a million" {
-  found = measured(dying(0.0), dying(truth))
+  found = measured(dying(0.0), dying(truth), usual)
   expect found.change.is_near(truth, 1e-6) and 1e-6 <= found.error <= 1e-5
-  expect measured(dying(0.0), dying(0.0)).error == 1e-6
+  expect measured(dying(0.0), dying(0.0), usual).error == 1e-6
 }
 
 test "the error is the real scatter, for a long coda or a short one" {
@@ -161,11 +130,11 @@ test "the error doesn't depend on how strong either stack is, or on the units of
   }
 
   found = measured(
-    Stack { ..quicker, values: before.values.map(x => gain * x) },
-    Stack { ..quicker, values: after.values.map(x => other_gain * x) },
+    scaled(quicker, gain),
+    scaled(Stack { ..quicker, values: after.values }, other_gain),
     Search { ..usual, coda_start_seconds: 2.5, coda_end_seconds: 12.5 },
   )
-  expect found.error.is_near(measured(before, after).error, 1e-9)
+  expect found.error.is_near(measured(before, after, usual).error, 1e-9)
 }
 
 test "stacks that a stretch doesn't move, or moves apart, say nothing of the change" {
@@ -188,9 +157,9 @@ test "a change whose error is above max_error is too uncertain, and keeps its qu
   var rng = random.new(1), mean_quality = 0.0
   for _ in 0..50 {
     (calm, loud) = (noisy(after, 0.003, edit rng), noisy(after, 0.02, edit rng))
-    expect measured(before, calm, search) == measured(before, calm)
+    expect measured(before, calm, search) == measured(before, calm, usual)
 
-    quality = measured(before, loud).quality
+    quality = measured(before, loud, usual).quality
     expect measure(before, loud, search)
       == :unmeasured(Unmeasured { reason: :too_uncertain, quality })
     mean_quality += quality / 50.0
@@ -201,7 +170,7 @@ test "a change whose error is above max_error is too uncertain, and keeps its qu
 
 test "an error of exactly max_error passes, and the next one up doesn't" {
   (before, after) = (dying(0.0), noisy_day(each(0.0, 0.003, 0.02)))
-  found = measured(before, after)
+  found = measured(before, after, usual)
   expect measured(before, after, Search { ..usual, max_error: found.error }) == found
   expect measure(before, after, Search { ..usual, max_error: found.error.nextafter(0.0) })
     == :unmeasured(Unmeasured { reason: :too_uncertain, quality: found.quality })
@@ -211,7 +180,7 @@ test "the older reasons come before too_uncertain" {
   (after, reason) = each(
     (dying(-0.012), Doubt.at_search_limit),
     (noisy_day(0.2), Doubt.poor_match),
-    (Stack { ..dying(0.0), windows: Tally { offered: 0 }, values: [] }, Doubt.no_windows),
+    (with_no_windows(dying(0.0)), Doubt.no_windows),
   )
   expect measure(dying(0.0), after, Search { ..usual, max_error: 1e-7 }) is :unmeasured(why)
     and why.reason == reason
@@ -219,7 +188,7 @@ test "the older reasons come before too_uncertain" {
 
 test "a max_error that isn't finite and above 0 is refused, even with no windows" {
   search = Search { ..usual, max_error: each(0.0, -1.0, F64.nan(), F64.infinity()) }
-  empty = Stack { ..dying(0.0), windows: Tally { offered: 0 }, values: [] }
+  empty = with_no_windows(dying(0.0))
   expect measure(dying(0.0), dying(truth), search) fails :bad_max_error
   expect measure(dying(0.0), empty, search) fails :bad_max_error
 }

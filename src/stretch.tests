@@ -1,9 +1,4 @@
-import math { tau }
-import random
-
-import ./tally { Tally }
-
-const lag_step = 1.0 / 16.0
+import ./rocks { blend, chord, lag_step, measured, rock, scaled, with_no_windows }
 
 const usual = Search {
   coda_start_seconds: 5.0,
@@ -12,31 +7,7 @@ const usual = Search {
   min_quality: 0.7,
 }
 
-// Returns a stack for rock whose speed has changed by `change`. It's a sum of tones, so it's exact
-// at every stretch, and shares no interpolation with the code.
-fn rock(seed: Int, change: F64, reach_seconds: Size = 40, low_hz: F64 = 0.4) -> Stack {
-  var rng = random.new(seed)
-  tones = List.filled_by(12, _ => (low_hz + (1.0 - low_hz) * rng.float(), tau * rng.float()))
-  side = 16 * reach_seconds
-  values = List.filled_by(2 * side + 1, i => {
-    seconds = F64(i - side) * lag_step * (1.0 + change)
-    math.sum_of(tones, ((hz, phase)) => (tau * hz * seconds + phase).cos()) / 12.0
-  })
-
-  Stack {
-    windows: Tally { offered: 1, used: 1 },
-    band: Band { low_hz, high_hz: 1.0 },
-    lag_step_seconds: lag_step,
-    values,
-  }
-}
-
 const reference = rock(1, 0.0)
-
-fn measured(current: Stack, search: Search = usual) -> Match {
-  :measured(found) = measure(reference, current, search) else panic("it wasn't measured")
-  found
-}
 
 fn doubt(current: Stack, search: Search = usual) -> Doubt? {
   if measure(reference, current, search) is :unmeasured(why) { why.reason } else { none }
@@ -44,7 +15,7 @@ fn doubt(current: Stack, search: Search = usual) -> Doubt? {
 
 test "a change is found to one part in a million" {
   change = each(0.0, 0.000013, -0.00037, 0.001, -0.0051, 0.0098, -0.0098)
-  found = measured(rock(1, change))
+  found = measured(reference, rock(1, change), usual)
   expect found.change.is_near(change, 1e-6) and found.quality.is_near(1.0, 1e-6)
 }
 
@@ -57,7 +28,7 @@ test "any change is found that closely, in any rock" (seed: u8, amount: i16) {
 test "the shortest coda is less exact" {
   change = each(-0.0071, 0.0004, 0.0093)
   search = Search { ..usual, coda_start_seconds: 0.0, coda_end_seconds: 2.5 }
-  expect measured(rock(1, change), search).change.is_near(change, 1e-5)
+  expect measured(reference, rock(1, change), search).change.is_near(change, 1e-5)
 }
 
 test "a long coda's narrow peak isn't stepped over" {
@@ -113,10 +84,9 @@ test "a lopsided peak's top is found to one part in a million" {
 
 test "of two stretches that both match, the better is reported" {
   (stronger, weaker) = each((0.09, -0.06), (-0.06, 0.09), (-0.1, 0.0))
-  (a, b) = (rock(1, stronger), rock(1, weaker))
-  mixed = Stack { ..a, values: List.filled_by(1281, i => 0.55 * a.values[i] + 0.45 * b.values[i]) }
+  mixed = blend(rock(1, stronger), rock(1, weaker), 0.45)
   search = Search { ..usual, max_change: 0.12, min_quality: 0.3 }
-  expect measured(mixed, search).change.is_near(stronger, 0.002)
+  expect measured(reference, mixed, search).change.is_near(stronger, 0.002)
 }
 
 test "a change in the last hundredth of the search counts as at the limit" {
@@ -133,7 +103,8 @@ test "no change past the search limit is reported as a smaller one" (amount: i16
 
 test "a wide search finds a change that skips whole cycles" {
   change = each(-0.083, 0.127)
-  expect measured(rock(1, change), Search { ..usual, max_change: 0.3 }).change.is_near(change, 2e-5)
+  expect measured(reference, rock(1, change), Search { ..usual, max_change: 0.3 }).change
+    .is_near(change, 2e-5)
 }
 
 test "a change at or past the search limit is unmeasured, however good the match" {
@@ -142,19 +113,6 @@ test "a change at or past the search limit is unmeasured, however good the match
 
 test "a change far past the search limit is unmeasured" {
   expect doubt(rock(1, each(0.02, 0.05, 0.1, -0.02, -0.05, -0.1))) is not none
-}
-
-// Returns a stack of eleven tones from 0.75 to 1 Hz. In the coda of `late`, it nearly repeats when
-// it's stretched by 1.6%.
-fn chord(change: F64, reach_seconds: F64 = 90.0) -> Stack {
-  side = (reach_seconds / lag_step).to_int() else panic("the reach is finite")
-  values = List.filled_by(2 * side + 1, i => {
-    seconds = F64(i - side) * lag_step * (1.0 + change)
-    tones = List.filled_by(11, k => (tau * (0.75 + F64(k) / 40.0) * seconds + F64(k * k)).cos())
-    math.sum_of(tones, tone => tone) / 11.0
-  })
-
-  Stack { ..reference, band: Band { low_hz: 0.75, high_hz: 1.0 }, values }
 }
 
 const late = Search {
@@ -210,12 +168,6 @@ test "no change of up to 5% is reported as another, whatever the band, coda and 
     :measured(found) => expect found.change.is_near(change, 1e-6)
     :unmeasured(_) => expect change.abs() > 0.989 * max_change
   }
-}
-
-// Returns `share` of the second stack, and the rest of the first.
-fn blend(a: Stack, b: Stack, share: F64) -> Stack {
-  values = List.filled_by(a.values.size, i => (1.0 - share) * a.values[i] + share * b.values[i])
-  Stack { ..a, values }
 }
 
 // Returns the best quality from `low` to `high`, in the coda of `late`. It tries 200 stretches, and
@@ -351,16 +303,13 @@ test "nothing past 5% is looked at, so a larger change can still match a cycle o
 test "other rock is a poor match" { expect doubt(rock(each(2..6), 0.0)) == :poor_match }
 
 test "a sensor that's wired backward, or silent, is a poor match" {
-  gain = each(-1.0, 0.0)
-  expect doubt(Stack { ..reference, values: reference.values.map(x => gain * x) }) == :poor_match
+  expect doubt(scaled(reference, each(-1.0, 0.0))) == :poor_match
 }
 
 test "a faint coda is measured as well as a strong one" {
   (before, after) = (each(1e-9, 1e-3, 1.0), each(1e-9, 1e-3, 1.0))
-  faster = rock(1, 0.001)
-  faint_reference = Stack { ..reference, values: reference.values.map(x => before * x) }
-  faint_current = Stack { ..faster, values: faster.values.map(x => after * x) }
-  expect measure(faint_reference, faint_current, usual) is :measured(found)
+  expect measure(scaled(reference, before), scaled(rock(1, 0.001), after), usual)
+      is :measured(found)
     and found.change.is_near(0.001, 1e-6)
     and found.quality.is_near(1.0, 1e-6)
 }
@@ -380,13 +329,8 @@ test "a peak at an end has its top no farther out than that" {
 }
 
 test "a match is poor only below the lowest quality" {
-  (same, other) = (rock(1, 0.002), rock(2, 0.0))
-  noisy = Stack {
-    ..same,
-    values: List.filled_by(1281, i => 0.6 * same.values[i] + 0.4 * other.values[i]),
-  }
-
-  quality = measured(noisy).quality
+  noisy = blend(rock(1, 0.002), rock(2, 0.0), 0.4)
+  quality = measured(reference, noisy, usual).quality
   expect quality < 0.95 and doubt(noisy, Search { ..usual, min_quality: quality }) is none
   expect measure(reference, noisy, Search { ..usual, min_quality: quality + 1e-15 })
     == :unmeasured(Unmeasured { reason: :poor_match, quality })
@@ -410,7 +354,7 @@ test "a direct wave that hasn't moved doesn't hide a change, and nor does a nois
   // The current stack is read a little past the coda's ends, as it's stretched.
   spoiled_after =
     overwritten(after, lag => not start / 1.01 - 0.125 <= lag.abs() <= end / 0.99 + 0.125)
-  expect measure(spoiled_before, spoiled_after, search) == :measured(measured(after, search))
+  expect measured(spoiled_before, spoiled_after, search) == measured(before, after, search)
 }
 
 test "the lags that count are those from the coda's start to its end, on both sides" {
@@ -425,7 +369,7 @@ test "the lags that count are those from the coda's start to its end, on both si
 }
 
 test "a stack with no windows is unmeasured" {
-  empty = Stack { ..reference, windows: Tally { offered: 0 }, values: [] }
+  empty = with_no_windows(reference)
   nothing = Measurement.unmeasured(Unmeasured { reason: :no_windows, quality: none })
   expect measure(reference, empty, usual) == nothing and measure(empty, reference, usual) == nothing
 }

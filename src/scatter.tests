@@ -176,7 +176,7 @@ test "an error of exactly max_error passes, and the next one up doesn't" {
     == :unmeasured(Unmeasured { reason: :too_uncertain, quality: found.quality })
 }
 
-test "the older reasons come before too_uncertain" {
+test "at_search_limit, poor_match and no_windows come before too_uncertain" {
   (after, reason) = each(
     (dying(-0.012), Doubt.at_search_limit),
     (noisy_day(0.2), Doubt.poor_match),

@@ -170,21 +170,32 @@ test "no change of up to 5% is reported as another, whatever the band, coda and 
   }
 }
 
-// Returns the best quality from `low` to `high`, in the coda of `late`. It tries 200 stretches, and
-// zooms in on every one that beats its neighbors. Keep it apart from the library's search.
-fn plain_best(before: Stack, after: Stack, low: F64, high: F64, zooms: Int = 7) -> F64 {
-  count = if zooms == 7 { 200 } else { 8 }
+// The lags that `late` compares, at 16 to the second.
+const late_coda = Coda { first: 16 * 60, last: 16 * 80 }
+
+// Returns the best quality from `low` to `high`, in `late_coda`. It crosses that range in `count`
+// steps, and zooms in on every stretch that beats its neighbors. Keep it apart from the library's
+// search.
+fn plain_best(
+  before: Stack,
+  after: Stack,
+  low: F64,
+  high: F64,
+  count: Size = 200,
+  zooms: Int = 7,
+) -> F64 {
   changes = List.filled_by(count + 1, i => low + (high - low) * F64(i) / F64(count))
-  qualities = changes.map(change => {
-    Coda { first: 960, last: 1280 }.quality(before.values, after.values, change)
-  })
+  qualities = changes.map(change => late_coda.quality(before.values, after.values, change))
 
   var best = -1.0
   for i, quality in qualities {
     (left, right) = (max(i - 1, 0), min(i + 1, count))
     best = max(best, quality)
     if zooms > 0 and quality > 0.0 and quality >= max(qualities[left], qualities[right]) {
-      best = max(best, plain_best(before, after, changes[left], changes[right], zooms - 1))
+      best = max(
+        best,
+        plain_best(before, after, changes[left], changes[right], count: 8, zooms: zooms - 1),
+      )
     }
   }
 
@@ -194,12 +205,12 @@ fn plain_best(before: Stack, after: Stack, low: F64, high: F64, zooms: Int = 7) 
 // Returns the best qualities inside a search, and beyond it.
 fn plain_bests(before: Stack, after: Stack, limit: F64) -> (F64, F64) {
   // The cubic needs one more value after the place that it reads.
-  slowest = max(-0.05, 1280.0 / (F64(after.values.size / 2) - 1.001) - 1.0)
+  slowest = max(-0.05, F64(late_coda.last) / (F64(after.values.size / 2) - 1.001) - 1.0)
   beyond = max(plain_best(before, after, slowest, -limit), plain_best(before, after, limit, 0.05))
   (plain_best(before, after, -limit, limit), beyond)
 }
 
-test "a good match is measured exactly when nothing beyond the limit matches as well" (
+test "the whole coda passes exactly when its match is good, and none beyond the limit is as good" (
   seed: u8,
   amount: i16,
   share: u8,
@@ -217,7 +228,7 @@ test "a good match is measured exactly when nothing beyond the limit matches as 
   (inside, beyond) = plain_bests(before, after, late.max_change)
 
   // A blend's tones needn't keep in step, so `measure` may go on to leave one out as a hum.
-  whole = judge(Coda { first: 960, last: 1280 }, before, after, late.max_change, late.min_quality)
+  whole = judge(late_coda, before, after, late.max_change, late.min_quality)
   expect whole is :measured(_) or measure(before, after, late) == whole
   match whole {
     :measured(found) => expect inside > beyond - 1e-8 and found.quality.is_near(inside, 1e-8)

@@ -116,10 +116,10 @@ test "shaking in just over half of just over half of the windows isn't the backg
 }
 
 test "shaking for under half of the day is found, however it's spread" (length: u8, pause: u8) {
-  (seconds, is_under_hum) = (each(128, 600, 3600), each(false, true))
+  (seconds, is_under_whine) = (each(128, 600, 3600), each(false, true))
   size = 4 * seconds
   var samples = noise(12, 3 * size), expected = ""
-  if is_under_hum { add_hum(edit samples, 10.0) }
+  if is_under_whine { add_whine(edit samples, 10.0) }
 
   // Spells come until they've taken 45% of the day, counting 8 s more for each. They keep out of
   // the fades, where the check in the band is weaker.
@@ -128,7 +128,7 @@ test "shaking for under half of the day is found, however it's spread" (length: 
   for start in 0..samples.size by size {
     var at = start + size / 20, verdict = "q"
     while at + spell <= start + size * 19 / 20 and spell + 32 <= allowance {
-      add_tone(edit samples[at..][..spell], 0.7, if is_under_hum { 100.0 } else { 1000.0 })
+      add_tone(edit samples[at..][..spell], 0.7, if is_under_whine { 100.0 } else { 1000.0 })
       allowance -= spell + 32
       at += spell + 32 + Int(pause)
       verdict = "e"
@@ -176,10 +176,10 @@ fn day_with(weather: [Weather]) -> List<F32> {
 
 test "a window is used only if it would be without the ceiling, and without what's over it" (
   weather: [Weather; 5],
-  is_under_hum: Bool,
+  is_under_whine: Bool,
 ) {
   var samples = day_with(weather), gaps = List<Gap>()
-  if is_under_hum { add_hum(edit samples, 5.0) }
+  if is_under_whine { add_whine(edit samples, 5.0) }
   for index, kind in weather {
     if kind is :large_quake | :large_tremor {
       gaps.push(Gap { first: index * window_size, count: window_size })
@@ -213,7 +213,7 @@ test "a ceiling that nothing could be under is refused" {
   expect verdicts(Recording { samples: noise(1, day_size), ceiling }) fails :bad_ceiling
 }
 
-type Death = flickers | drifts | hums | sticks
+type Death = flickers | drifts | wobbles | sticks
 
 // Replaces a window with one that swings by at most 0.01 about a straight line.
 fn kill(edit window: [F32], death: Death) {
@@ -221,7 +221,7 @@ fn kill(edit window: [F32], death: Death) {
     window[i] = F32(match death {
       :flickers => 7.0 + 0.01 * F64(i * i % 7 % 2)
       :drifts => 0.25 * F64(i) - 500.0
-      :hums => 0.009 * F64(i).sin()
+      :wobbles => 0.009 * F64(i).sin()
       :sticks => 3.0
     })
   }
@@ -230,10 +230,10 @@ fn kill(edit window: [F32], death: Death) {
 test "under a floor, dead windows are flat, and the rest are judged as if those were gaps" (
   weather: [Weather; 5],
   deaths: [Death?; 5],
-  is_under_hum: Bool,
+  is_under_whine: Bool,
 ) {
   var samples = day_with(weather), gaps = List<Gap>()
-  if is_under_hum { add_hum(edit samples, 5.0) }
+  if is_under_whine { add_whine(edit samples, 5.0) }
   for index, death in deaths {
     if death is some(kind) {
       kill(edit samples[index * window_size..][..window_size], kind)
@@ -295,8 +295,8 @@ fn steady_day(rms: F64) -> List<F32> {
   samples
 }
 
-// Adds a hum above the band, which raises the raw background enough to hide an earthquake.
-fn add_hum(edit samples: [F32], rms: F64) { add_tone(edit samples, 1.75, 20.0 * rms) }
+// Adds a loud tone above the band, which raises the raw background enough to hide an earthquake.
+fn add_whine(edit samples: [F32], rms: F64) { add_tone(edit samples, 1.75, 20.0 * rms) }
 
 test "a raw swing is an earthquake from the caller's ratio up" {
   (ratio, rms) = (each(3.0, 10.0, 40.0), each(0.001, 250.0))
@@ -313,7 +313,7 @@ test "shaking in the band is an earthquake from the caller's ratio up" {
   (share, expected) = each((0.98, "qqqqq"), (1.02, "qqeqq"))
 
   var samples = steady_day(rms)
-  add_hum(edit samples, rms)
+  add_whine(edit samples, rms)
   add_burst(edit samples, tone_trough, 0.75, 12.0, -(share * ratio - root_two) * rms)
   expect verdicts(Recording { samples }, ratio) == expected
 }
@@ -321,7 +321,7 @@ test "shaking in the band is an earthquake from the caller's ratio up" {
 test "a jolt in the band is the same size whenever it comes" {
   (share, expected) = each((0.93, "qqqqq"), (1.07, "qqeqq"))
   var samples = steady_day(1.0)
-  add_hum(edit samples, 1.0)
+  add_whine(edit samples, 1.0)
 
   // A spike is spread evenly up to 2 Hz, and the band keeps 0.54 Hz of that once it's faded.
   samples[tone_zero + each(0..20)] += F32(share * 40.0 * 2.0 / 0.54)
@@ -411,7 +411,7 @@ test "a clock error of more samples than can be counted leaves only gaps" {
   expect windows.map(letter).join("") == "ggggg"
 }
 
-test "the older refusals come before a bad clock error" {
+test "a bad clock error is the last fault that a station is refused for" {
   samples = noise(1, day_size)
   bad = Recording { samples, clock_error_seconds: each(F64.nan(), 3600.5) }
   expect verdicts(bad) fails :bad_clock_error

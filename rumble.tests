@@ -170,6 +170,23 @@ test "with a floor, a sensor that flickers for 14 hours loses just those hours" 
   expect stack.values == marked.values
 }
 
+test "a floor doesn't save a sensor that cuts in once in each dead window" {
+  var samples = flickering_day()
+  expect against_live_day(Recording { samples, floor: 50.0 }).windows
+    == Tally { offered: 48, used: 20, rejected: Rejected { flat: 28 } }
+
+  for at in half_hour / 2..dead_size by half_hour { samples[at] = 100.0 }
+  expect against_live_day(Recording { samples, floor: 50.0 }).windows
+    == Tally { offered: 48, rejected: Rejected { earthquake: 48 } }
+}
+
+test "a storm's windows are rejected as earthquakes" {
+  var samples = live_day(2)
+  for i in 0..16 * half_hour { samples[i] *= 3.0 }
+  expect against_live_day(Recording { samples }).windows
+    == Tally { offered: 48, used: 32, rejected: Rejected { earthquake: 16 } }
+}
+
 test "without a floor, the flicker is the background" {
   expect against_live_day(Recording { samples: flickering_day() }).windows
     == Tally { offered: 48, used: 28, rejected: Rejected { earthquake: 20 } }

@@ -67,6 +67,15 @@ test "with as many pairs at the search limit as measured, a figure is at the lim
   expect reads(summarize(5, 2, fewer).network, -0.105, 0.008165)
 }
 
+test "pairs with no coda don't side with one at the search limit" {
+  var results = morning([:no_coda, :no_coda, :no_coda])
+  results[1].measurement = percent(-0.10, 0.01)
+  results[2].measurement = doubted(:at_search_limit)
+  network = summarize(4, 2, results).network
+  expect network.pairs == PairCounts { offered: 6, measured: 2, at_search_limit: 1, no_coda: 3 }
+  expect reads(network, -0.1, 0.007071)
+}
+
 test "a figure needs the least number of pairs" {
   summary = summarize(5, 3, morning())
   expect summary.network == summarize(5, 2, morning()).network

@@ -71,6 +71,11 @@ pub fn dying(
   stack_of(even_tones(61, low_hz), low_hz, change, F64(reach_seconds), decay_seconds)
 }
 
+// Returns a stack of 61 tones from 0.4 Hz, each 0.01 high, which don't die away.
+pub fn steady(change: F64) -> Stack {
+  scaled(stack_of(even_tones(61, 0.4), 0.4, change, 60.0), 0.61)
+}
+
 // Returns `share` of the second stack, and the rest of the first.
 pub fn blend(a: Stack, b: Stack, share: F64) -> Stack {
   values = List.filled_by(a.values.size, i => (1.0 - share) * a.values[i] + share * b.values[i])

@@ -1,4 +1,6 @@
-import ./rocks { blend, chord, lag_step, measured, rock, scaled, with_no_windows }
+import math { tau }
+
+import ./rocks { blend, chord, lag_step, measured, rock, scaled, steady, with_no_windows }
 
 const usual = Search {
   coda_start_seconds: 5.0,
@@ -377,6 +379,71 @@ test "the lags that count are those from the coda's start to its end, on both si
   side = each(-1.0, 1.0)
   nicked = overwritten(reference, seconds => seconds == side * lag)
   expect (measure(nicked, reference, search) != measure(reference, reference, search)) == counts
+}
+
+const batch_search = Search {
+  coda_start_seconds: 10.0,
+  coda_end_seconds: 50.0,
+  max_change: 0.005,
+  min_quality: 0.6,
+}
+
+// Whether the result is unmeasured for this reason, with this quality to two places.
+fn is_doubted(result: Measurement, reason: Doubt, quality: Str) -> Bool {
+  result is :unmeasured(why) and why.reason == reason and why.quality?.to_fixed(2) == quality
+}
+
+fn with_lag_zero(take stack: Stack, value: F64) -> Stack {
+  stack.values[stack.values.size / 2] = value
+  stack
+}
+
+test "either stack is a recording against itself from 0.999 at lag 0, with either sign" {
+  (which, sign) = (each(0, 1), each(-1.0, 1.0))
+  var stacks = [steady(0.0), steady(-0.003)]
+  stacks[which] = with_lag_zero(stacks[which], sign * 0.998)
+  expect (100.0 * measured(stacks[0], stacks[1], batch_search).change).to_fixed(4) == "-0.3000"
+
+  stacks[which] = with_lag_zero(stacks[which], sign * 0.999)
+  expect is_doubted(measure(stacks[0], stacks[1], batch_search), :no_coda, "1.00")
+}
+
+test "a recording against itself is no_coda before any reason but no_windows, at the same quality" {
+  (change, reason, quality) =
+    each((-0.007, Doubt.at_search_limit, "0.96"), (-0.1, Doubt.poor_match, "0.11"))
+  (before, after) = (steady(0.0), steady(change))
+  expect is_doubted(measure(before, after, batch_search), reason, quality)
+
+  echo = with_lag_zero(before, 1.0)
+  expect is_doubted(measure(echo, after, batch_search), :no_coda, quality)
+  expect measure(echo, with_no_windows(after), batch_search)
+    == :unmeasured(Unmeasured { reason: :no_windows, quality: none })
+}
+
+fn under_hum(change: F64) -> Stack {
+  var stack = steady(change)
+  for i in 0..stack.values.size {
+    stack.values[i] += 0.1 * (tau * 0.7123 * F64(i - stack.values.size / 2) * lag_step).cos()
+  }
+
+  stack
+}
+
+test "under a hum, max_error judges the error of the rest of the coda" {
+  (before, after) = (under_hum(0.0), under_hum(-0.003))
+  found = measured(before, after, batch_search)
+  expect (100.0 * found.change).to_fixed(5) == "-0.29965"
+  expect (100.0 * found.error).to_fixed(3) == "0.027" and found.quality.to_fixed(2) == "1.00"
+  expect measure(before, after, Search { ..batch_search, max_error: 0.0001 })
+    == :unmeasured(Unmeasured { reason: :too_uncertain, quality: found.quality })
+}
+
+test "a hum doesn't pull a change from beyond the limit to inside it" {
+  (before, after) = (under_hum(0.0), under_hum(-0.007))
+  expect is_doubted(measure(before, after, batch_search), :at_search_limit, "0.96")
+
+  whole = judge(Coda { first: 16 * 10, last: 16 * 50 }, before, after, 0.005, 0.6)
+  expect whole is :measured(found) and (100.0 * found.change).to_fixed(2) == "-0.26"
 }
 
 test "a stack with no windows is unmeasured" {

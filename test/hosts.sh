@@ -1,20 +1,32 @@
 #!/bin/sh
-# Builds the library for C, and runs the batch job and the C tests. It runs in the package's folder.
+# Builds the library for C, and runs the batch job and each test in test/c, side by side. It runs in
+# the package's folder.
 set -eu
 
 stet build --lib c rumble.stet -o dist/c
 
-compile() {
+# Builds a C file into dist/, and runs it.
+run() {
+  program=dist/$(basename "$1" .c)
   cc -O3 -Wall -Wextra -iquote dist/c -iquote hosts/c "$1" hosts/c/volcano.c dist/c/librumble.a \
-    -pthread -lm -o "$2"
+    -pthread -lm -o "$program"
+  "$program"
 }
 
-compile hosts/c/batch.c dist/batch
-dist/batch > dist/batch.csv
-awk -f test/batch.awk dist/batch.csv
+started=
+for test in test/c/*.c; do
+  run "$test" > "dist/$(basename "$test" .c).log" 2>&1 &
+  started="$started $!:$(basename "$test" .c)"
+done
 
-compile test/calls.c dist/calls
-dist/calls
+# Even if the batch job fails, the tests are waited for.
+run hosts/c/batch.c > dist/batch.csv &
+status=0
+wait $! && awk -f test/c/batch.awk dist/batch.csv || { echo "the batch job failed"; status=1; }
 
-compile test/clocks.c dist/clocks
-dist/clocks
+for job in $started; do
+  wait "${job%:*}" || { echo "test/c/${job#*:}.c failed:"; status=1; }
+  cat "dist/${job#*:}.log"
+done
+
+exit $status

@@ -1,14 +1,8 @@
 // Tests what only a C caller can show: its own memory, its threads, and a full-size network.
-#include <math.h>
 #include <pthread.h>
-#include <stdio.h>
-#include <stdlib.h>
-#include <string.h>
 #include <time.h>
-#include "rumble.h"
+#include "support.h"
 #include "volcano.h"
-
-#define EXPECT(fact) ((fact) ? (void)0 : (printf("line %d failed: %s\n", __LINE__, #fact), exit(1)))
 
 // A caller may have logged or stored these.
 _Static_assert(rumble_Problem_bad_ceiling == 9 && rumble_Problem_coda_out_of_reach == 18 &&
@@ -17,7 +11,7 @@ _Static_assert(rumble_Problem_bad_ceiling == 9 && rumble_Problem_coda_out_of_rea
 _Static_assert(rumble_Doubt_no_windows == 0 && rumble_Doubt_poor_match == 1 && rumble_Doubt_at_search_limit == 2 &&
                rumble_Doubt_too_uncertain == 3 && rumble_Doubt_no_coda == 4, "the reasons keep their numbers");
 
-enum { RATE = 100, SAMPLES = 86400 * RATE, STATIONS = 30, THREADS = 4 };
+enum { RATE = 100, SAMPLES = 86400 * RATE, STATIONS = 30, MIN_PAIRS = 2, THREADS = 4 };
 
 static const rumble_Settings settings = {
   .sample_rate = RATE,
@@ -43,14 +37,8 @@ static double now(void) {
   return (double)time.tv_sec + 1e-9 * (double)time.tv_nsec;
 }
 
-static rumble_Day new_day(void) {
-  rumble_DayOrProblem day = rumble_Day_new(&settings, SAMPLES);
-  EXPECT(day.kind == rumble_DayOrProblem_ok);
-  return day.ok;
-}
-
 static rumble_Day record_day(int number, double change, int stations) {
-  rumble_Day day = new_day();
+  rumble_Day day = new_day(&settings, SAMPLES);
   for (int station = 0; station < stations; station++) {
     volcano_record(number, station, change, RATE, samples, SAMPLES);
     volcano_shake(RATE, samples + 40000 * RATE);
@@ -58,34 +46,21 @@ static rumble_Day record_day(int number, double change, int stations) {
     rumble_Recording recording = {.samples = {samples, SAMPLES}, .gaps = {&gap, 1}};
 
     double start = now();
-    rumble_IntOrProblem added = rumble_Day_add_station(&day, &recording);
+    add_station(&day, station, recording);
     library_seconds += now() - start;
-    EXPECT(added.kind == rumble_IntOrProblem_ok && added.ok == station);
   }
   return day;
 }
 
-static rumble_Stack correlate(const rumble_Day *day, int first, int second) {
-  rumble_StackOrProblem stack = rumble_Day_correlate(day, first, second);
-  EXPECT(stack.kind == rumble_StackOrProblem_ok);
-  return stack.ok;
-}
-
-static rumble_Match measure(const rumble_Stack *reference, const rumble_Stack *current) {
-  rumble_MeasurementOrProblem result = rumble_measure(reference, current, &search);
-  EXPECT(result.kind == rumble_MeasurementOrProblem_ok && result.ok.kind == rumble_Measurement_measured);
-  return result.ok.measured;
+static rumble_Match measured(const rumble_Stack *reference, const rumble_Stack *current) {
+  rumble_Measurement result = measure(reference, current, &search);
+  EXPECT(is_measured(result));
+  return result.measured;
 }
 
 static rumble_PairResult measured_pair(int first, int second, rumble_Match match) {
   rumble_Measurement measurement = {.kind = rumble_Measurement_measured, .measured = match};
   return (rumble_PairResult){.first = first, .second = second, .measurement = measurement};
-}
-
-static rumble_Summary summarize(int stations, const rumble_PairResult *results, size_t count) {
-  rumble_SummaryOrProblem summary = rumble_summarize(stations, 2, (rumble_PairResultSlice){results, count});
-  EXPECT(summary.kind == rumble_SummaryOrProblem_ok && summary.ok.stations.size == (size_t)stations);
-  return summary.ok;
 }
 
 static bool have_same_values(const rumble_Stack *a, const rumble_Stack *b) {
@@ -104,7 +79,7 @@ static void test_every_pair_is_measured(const rumble_Day *before, const rumble_D
       EXPECT(current.windows.offered == 48 && current.windows.used == 47 - gaps);
       EXPECT(current.windows.rejected.gap == gaps && current.windows.rejected.earthquake == 1);
 
-      rumble_Match match = measure(&reference, &current);
+      rumble_Match match = measured(&reference, &current);
       results[pairs] = measured_pair(first, second, match);
       double error = match.change - change;
       squared_ratios += pow(error / match.error, 2);
@@ -123,7 +98,7 @@ static void test_every_pair_is_measured(const rumble_Day *before, const rumble_D
   EXPECT(worst < 2e-4 && fabs(total / pairs) < 2e-5);
 
   double ratio = sqrt(squared_ratios / pairs);
-  rumble_Summary summary = summarize(STATIONS, results, (size_t)pairs);
+  rumble_Summary summary = summarize(STATIONS, MIN_PAIRS, results, pairs);
   rumble_Estimate network = summary.network.outcome.measured;
   printf("scatter over error %.2f, network off by %.1e with an error of %.1e\n", ratio, network.change - change,
          network.error);
@@ -141,7 +116,7 @@ static void *correlate_and_compare(void *argument) {
   const Job *job = argument;
   for (int i = 0; i < 20; i++) {
     rumble_Stack stack = correlate(job->day, 0, 1);
-    EXPECT(have_same_values(&stack, job->expected) && fabs(measure(job->expected, &stack).change) < 1e-6);
+    EXPECT(have_same_values(&stack, job->expected) && fabs(measured(job->expected, &stack).change) < 1e-6);
     rumble_drop_Stack(&stack);
   }
   return NULL;
@@ -171,7 +146,7 @@ static void test_a_reference_may_be_in_the_callers_memory(const rumble_Day *day)
   loaded.values = (rumble_F64List){malloc(stack.values.size * sizeof(double)), stack.values.size, 0};
   EXPECT(loaded.values.data);
   for (size_t i = 0; i < stack.values.size; i++) loaded.values.data[i] = (float)stack.values.data[i];
-  EXPECT(fabs(measure(&loaded, &stack).change) < 1e-6);
+  EXPECT(fabs(measured(&loaded, &stack).change) < 1e-6);
 
   loaded.values.data[5] = NAN;
   rumble_MeasurementOrProblem refused = rumble_measure(&loaded, &stack, &search);
@@ -185,9 +160,9 @@ static void test_a_ceiling_finds_shaking_that_lasts_most_of_the_day(void) {
   for (int minute = 6 * 60; minute < 24 * 60; minute++) volcano_shake(RATE, samples + minute * 60 * RATE);
   samples[0] = NAN;
 
-  rumble_Day day = new_day();
+  rumble_Day day = new_day(&settings, SAMPLES);
   rumble_Recording recording = {.samples = {samples, SAMPLES}, .ceiling = {.is_some = true, .value = 20000}};
-  EXPECT(rumble_Day_add_station(&day, &recording).kind == rumble_IntOrProblem_ok);
+  add_station(&day, 0, recording);
   rumble_Stack stack = correlate(&day, 0, 0);
   EXPECT(stack.windows.used == 11 && stack.windows.rejected.gap == 1 && stack.windows.rejected.earthquake == 36);
   rumble_drop_Stack(&stack);
@@ -198,9 +173,9 @@ static void test_a_floor_finds_a_sensor_that_flickers_for_most_of_the_day(void) 
   volcano_record(0, 0, 0, RATE, samples, SAMPLES);
   for (int i = 0; i < 14 * 3600 * RATE; i++) samples[i] = (float)(rand() % 2);
 
-  rumble_Day day = new_day();
+  rumble_Day day = new_day(&settings, SAMPLES);
   rumble_Recording recording = {.samples = {samples, SAMPLES}, .floor = {.is_some = true, .value = 2}};
-  EXPECT(rumble_Day_add_station(&day, &recording).kind == rumble_IntOrProblem_ok);
+  add_station(&day, 0, recording);
   rumble_Stack stack = correlate(&day, 0, 0);
   EXPECT(stack.windows.offered == 48 && stack.windows.used == 20 && stack.windows.rejected.flat == 28);
   rumble_drop_Stack(&stack);
@@ -210,10 +185,8 @@ static void test_a_floor_finds_a_sensor_that_flickers_for_most_of_the_day(void) 
 static void test_a_max_error_withholds_a_change(const rumble_Day *before, const rumble_Day *after) {
   rumble_Stack reference = correlate(before, 0, 1), current = correlate(after, 0, 1);
   rumble_Search strict = search;
-  strict.max_error = (rumble_F64OrNone){.is_some = true, .value = measure(&reference, &current).error / 2};
-  rumble_MeasurementOrProblem result = rumble_measure(&reference, &current, &strict);
-  EXPECT(result.kind == rumble_MeasurementOrProblem_ok && result.ok.kind == rumble_Measurement_unmeasured);
-  EXPECT(result.ok.unmeasured.reason == rumble_Doubt_too_uncertain);
+  strict.max_error = (rumble_F64OrNone){.is_some = true, .value = measured(&reference, &current).error / 2};
+  EXPECT(is_unmeasured(measure(&reference, &current, &strict), rumble_Doubt_too_uncertain));
   rumble_drop_Stack(&reference);
   rumble_drop_Stack(&current);
 }
@@ -229,7 +202,7 @@ static void test_the_largest_network_is_summarized(void) {
   }
 
   double start = now();
-  rumble_Summary summary = summarize(MOST, results, COUNT);
+  rumble_Summary summary = summarize(MOST, MIN_PAIRS, results, COUNT);
   printf("%d pairs summarized in %.1f s\n", COUNT, now() - start);
   rumble_Estimate network = summary.network.outcome.measured;
   EXPECT(summary.network.pairs.measured == COUNT);
@@ -247,7 +220,7 @@ static void test_mistakes_are_refused_without_a_crash(void) {
   rumble_DayOrProblem unset = rumble_Day_new(&(rumble_Settings){0}, SAMPLES);
   EXPECT(unset.kind == rumble_DayOrProblem_failed && unset.failed == rumble_Problem_bad_sample_rate);
 
-  rumble_Day day = new_day();
+  rumble_Day day = new_day(&settings, SAMPLES);
   rumble_IntOrProblem empty = rumble_Day_add_station(&day, &(rumble_Recording){0});
   EXPECT(empty.kind == rumble_IntOrProblem_failed && empty.failed == rumble_Problem_wrong_sample_count);
 

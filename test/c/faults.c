@@ -1,8 +1,6 @@
 // Tests that changed rock doesn't read as calm, on whole days of samples. It takes the batch job's
 // settings, search and made-up volcano, unless a test says otherwise.
-#include <string.h>
-
-#include "draws.h"
+#include "support.h"
 
 #define main batch_main
 #include "batch.c"
@@ -18,43 +16,29 @@ static float recorded[TODAY + 1][MOST_STATIONS][SAMPLES];
 static void watch(rumble_Settings with, rumble_Search by, int stations, rumble_PairResult *results, int count) {
   rumble_Day days[TODAY + 1];
   for (int day = 0; day <= TODAY; day++) {
-    rumble_DayOrProblem made = rumble_Day_new(&with, SAMPLES);
-    EXPECT(made.kind == rumble_DayOrProblem_ok);
-    days[day] = made.ok;
+    days[day] = new_day(&with, SAMPLES);
     for (int station = 0; station < stations; station++) {
-      rumble_Recording recording = {.samples = {recorded[day][station], SAMPLES}};
-      EXPECT(rumble_Day_add_station(&days[day], &recording).kind == rumble_IntOrProblem_ok);
+      add_station(&days[day], station, (rumble_Recording){.samples = {recorded[day][station], SAMPLES}});
     }
   }
 
   for (int pair = 0; pair < count; pair++) {
     rumble_Stack stacks[TODAY + 1];
     for (int day = 0; day <= TODAY; day++) {
-      rumble_StackOrProblem stack = rumble_Day_correlate(&days[day], results[pair].first, results[pair].second);
-      EXPECT(stack.kind == rumble_StackOrProblem_ok);
-      stacks[day] = stack.ok;
-      EXPECT(stack.ok.windows.offered == 48 && stack.ok.windows.used == 48);
+      stacks[day] = correlate(&days[day], results[pair].first, results[pair].second);
+      EXPECT(stacks[day].windows.offered == 48 && stacks[day].windows.used == 48);
     }
 
-    rumble_StackOrProblem reference = rumble_combine((rumble_StackSlice){stacks, CALM_DAYS});
-    EXPECT(reference.kind == rumble_StackOrProblem_ok);
-    rumble_MeasurementOrProblem result = rumble_measure(&reference.ok, &stacks[TODAY], &by);
-    EXPECT(result.kind == rumble_MeasurementOrProblem_ok);
-    results[pair].measurement = result.ok;
+    rumble_Stack reference = combine(stacks, CALM_DAYS);
+    results[pair].measurement = measure(&reference, &stacks[TODAY], &by);
     printf("%" PRId64 "-%" PRId64 ",", results[pair].first, results[pair].second);
-    print_measurement(result.ok);
+    print_measurement(results[pair].measurement);
 
-    rumble_drop_Stack(&reference.ok);
+    rumble_drop_Stack(&reference);
     for (int day = 0; day <= TODAY; day++) rumble_drop_Stack(&stacks[day]);
   }
 
   for (int day = 0; day <= TODAY; day++) rumble_drop_Day(&days[day]);
-}
-
-static bool is_measured(rumble_Measurement result) { return result.kind == rumble_Measurement_measured; }
-
-static bool is_unmeasured(rumble_Measurement result, rumble_Doubt reason) {
-  return !is_measured(result) && result.unmeasured.reason == reason;
 }
 
 static bool is_right(rumble_Measurement result) {
@@ -151,12 +135,10 @@ static int watch_all(int stations, rumble_PairResult *results) {
 }
 
 static rumble_Outcome network_of(int stations, const rumble_PairResult *results, int count) {
-  rumble_SummaryOrProblem summary =
-    rumble_summarize(stations, MIN_PAIRS, (rumble_PairResultSlice){results, (size_t)count});
-  EXPECT(summary.kind == rumble_SummaryOrProblem_ok);
-  rumble_Outcome outcome = summary.ok.network.outcome;
-  print_figure(summary.ok.network);
-  rumble_drop_Summary(&summary.ok);
+  rumble_Summary summary = summarize(stations, MIN_PAIRS, results, count);
+  rumble_Outcome outcome = summary.network.outcome;
+  print_figure(summary.network);
+  rumble_drop_Summary(&summary);
   return outcome;
 }
 

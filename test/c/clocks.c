@@ -1,13 +1,10 @@
 // Tests that a station with a wrong clock reads the same change as with a right one. It takes the
 // batch job's settings, references and made-up volcano.
-#include <math.h>
-#include <string.h>
+#include "support.h"
 
 #define main batch_main
 #include "batch.c"
 #undef main
-
-#define EXPECT(fact) ((fact) ? (void)0 : (printf("line %d failed: %s\n", __LINE__, #fact), exit(1)))
 
 // The batch job's day 5 is 0.1% slower, and has an earthquake.
 enum { SLOW_DAY = 5, FINE = 10, FINE_RATE = FINE * RATE, FINE_SAMPLES = FINE * SAMPLES };
@@ -30,26 +27,23 @@ static void record(const float *source, int per_sample, int lead) {
 // Finds each pair's change on the slow day, or NaN if it's unmeasured, with `recorded` as one station's
 // samples.
 static void measure_day(int station, double clock_error, double changes[PAIRS]) {
-  rumble_DayOrProblem day = rumble_Day_new(&settings, SAMPLES);
-  EXPECT(day.kind == rumble_DayOrProblem_ok);
+  rumble_Day day = new_day(&settings, SAMPLES);
   for (int i = 0; i < STATIONS; i++) {
     rumble_Recording recording = {.samples = {usual[i], SAMPLES}};
     if (i == station) {
       recording.samples.data = recorded;
       recording.clock_error_seconds = clock_error;
     }
-    EXPECT(rumble_Day_add_station(&day.ok, &recording).kind == rumble_IntOrProblem_ok);
+    add_station(&day, i, recording);
   }
 
   for (int pair = 0; pair < PAIRS; pair++) {
-    rumble_StackOrProblem stack = rumble_Day_correlate(&day.ok, pairs[pair][0], pairs[pair][1]);
-    EXPECT(stack.kind == rumble_StackOrProblem_ok);
-    rumble_MeasurementOrProblem result = rumble_measure(&references[pair], &stack.ok, &search);
-    EXPECT(result.kind == rumble_MeasurementOrProblem_ok);
-    changes[pair] = result.ok.kind == rumble_Measurement_measured ? result.ok.measured.change : NAN;
-    rumble_drop_Stack(&stack.ok);
+    rumble_Stack stack = correlate(&day, pairs[pair][0], pairs[pair][1]);
+    rumble_Measurement result = measure(&references[pair], &stack, &search);
+    changes[pair] = is_measured(result) ? result.measured.change : NAN;
+    rumble_drop_Stack(&stack);
   }
-  rumble_drop_Day(&day.ok);
+  rumble_drop_Day(&day);
 }
 
 // Whether every pair is measured both times, and within 0.01 percentage points.

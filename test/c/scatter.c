@@ -1,9 +1,5 @@
 // Tests errors against the real scatter in wide bands, whose stacks are too long for Stet's own tests.
-#include <stdbool.h>
-#include <string.h>
-
-#include "draws.h"
-#include "rumble.h"
+#include "support.h"
 
 enum { COSINES = 200, NOISE_COSINES = 600, MOST_VALUES = 8000 };
 static const double truth = 0.001;
@@ -68,9 +64,7 @@ static rumble_Measurement draw(Setting setting, uint64_t *state) {
     .max_change = 0.01,
     .min_quality = 0.6,
   };
-  rumble_MeasurementOrProblem result = rumble_measure(&stacks[0], &stacks[1], &search);
-  EXPECT(result.kind == rumble_MeasurementOrProblem_ok);
-  return result.ok;
+  return measure(&stacks[0], &stacks[1], &search);
 }
 
 static void expect_honest_errors(Setting setting, int trials, int least_measured, uint64_t *state) {
@@ -78,7 +72,7 @@ static void expect_honest_errors(Setting setting, int trials, int least_measured
   double squares = 0;
   for (int trial = 0; trial < trials; trial++) {
     rumble_Measurement result = draw(setting, state);
-    if (result.kind != rumble_Measurement_measured) continue;
+    if (!is_measured(result)) continue;
     measured++;
     squares += pow((result.measured.change - truth) / result.measured.error, 2);
   }

@@ -4,27 +4,11 @@
 #include <inttypes.h>
 #include <stdio.h>
 #include <stdlib.h>
+#include "batch.h"
 #include "rumble.h"
 #include "volcano.h"
 
-enum { STATIONS = 3, PAIRS = 3, MIN_PAIRS = 2, CALM_DAYS = 3, DAYS = 9, RATE = 10, SAMPLES = 86400 * RATE };
-
-static const int pairs[PAIRS][2] = {{0, 1}, {0, 2}, {1, 2}};
-
-static const rumble_Settings settings = {
-  .sample_rate = RATE,
-  .window_seconds = 1800,
-  .band = {.low_hz = 0.4, .high_hz = 1.0},
-  .max_lag_seconds = 60,
-  .quake_ratio = 10,
-};
-
-static const rumble_Search search = {
-  .coda_start_seconds = 10,
-  .coda_end_seconds = 50,
-  .max_change = 0.005,
-  .min_quality = 0.6,
-};
+enum { DAYS = 9 };
 
 // This is where a real job reads its archive. The result is valid until the next call.
 static rumble_Recording fetch(int day, int station) {

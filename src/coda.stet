@@ -2,12 +2,14 @@
 
 import math
 
-import ./scatter { Overlay }
+import ./overlay { Overlay }
+import ./passband { Passband }
 
 // The lags from `first` to `last`, on both sides of zero, counted in lag steps.
 pub data Coda {
   first: Size,
   last: Size,
+  band: Passband,
   // Waveforms that don't count, however much of them a stack has. Each has a value for every lag,
   // an energy of 1, and nothing in common with the others.
   left_out: List<List<F64>> = [],
@@ -36,14 +38,13 @@ pub fn Coda.rest_of(self, take values: List<F64>) -> List<F64> {
   values
 }
 
-// Returns a band's share of all the frequencies, less what's left out. Each waveform takes one of
-// the coda's independent values.
-pub fn Coda.share_left(self, band_share: F64) -> F64 {
-  band_share - F64(@left_out.size) / F64(@lags().size)
-}
+// Each waveform that's left out takes one of the coda's independent values. This returns a band
+// with as many as remain, as if they'd all come off its bottom, whatever their real frequencies
+// are.
+pub fn Coda.band_left(self) -> Passband { @band.narrowed(@left_out.size, @lags().size) }
 
 // Whether enough independent values are left. The last few would match almost anything.
-pub fn Coda.has_room(self, band_share: F64) -> Bool { @share_left(band_share) >= 0.4 * band_share }
+pub fn Coda.has_room(self) -> Bool { @band_left().share >= 0.4 * @band.share }
 
 // Whether under a hundredth of a stack's coda is left. That may be no more than a poor fit of
 // what's left out.
@@ -82,17 +83,12 @@ pub fn Coda.quality(self, reference: [F64], current: [F64], change: F64) -> F64 
   if scale > 0.0 { product / scale } else { 0.0 }
 }
 
-// Returns the values that `quality` compares, from the most negative lag to the most positive.
-pub fn Coda.overlay(self, reference: [F64], current: [F64], change: F64) -> List<Overlay> {
+// Returns the values that `quality` compares.
+pub fn Coda.overlay(self, reference: [F64], current: [F64], change: F64) -> Overlay {
   require reference.size == current.size
 
   (expected, found) = (@rest_of(@unstretched(reference)), @rest_of(@stretched(current, change)))
-  lags = @lags()
-  List.filled_by(lags.size, i => Overlay {
-    lag: lags[i],
-    reference: expected[i],
-    current: found[i],
-  })
+  Overlay.of(@lags(), expected, found, @band_left())
 }
 
 // Returns a stack's values at the lags.

@@ -1,6 +1,6 @@
 import math { tau }
 
-const coda = Coda { first: 100, last: 400 }
+const coda = Coda { first: 100, last: 400, band: Passband.between(0.0, 0.05) }
 
 // Returns 1,001 values of a wave that has 16 of them in each cycle when `change` is 0.
 fn wave(change: F64) -> List<F64> {
@@ -20,7 +20,7 @@ test "a cubic is read exactly between its values" {
 }
 
 test "reading in runs gives what reading each place by itself does" (amount: i16, first: u8) {
-  (short, stack) = (Coda { first: Int(first) % 240, last: 240 }, wave(0.0))
+  (short, stack) = (Coda { ..coda, first: Int(first) % 240, last: 240 }, wave(0.0))
   change = each(0.5, 0.005, 1e-17) * F64(amount) / 32768.0
   (lags, values) = (short.lags(), short.stretched(stack, change))
   expect values.size == lags.size and short.unstretched(stack) == lags.map(lag => stack[500 + lag])
@@ -68,13 +68,13 @@ test "every lag counts once, even lag zero" {
   ones = List.filled(11, 1.0)
   var current = copy ones
   current[5 + each(-2..=2)] = -1.0
-  expect Coda { first: 0, last: 2 }.quality(ones, current, 0.0).is_near(3.0 / 5.0, 1e-12)
+  expect Coda { ..coda, first: 0, last: 2 }.quality(ones, current, 0.0).is_near(3.0 / 5.0, 1e-12)
 }
 
 test "the overlay has the coda's lags on both sides, with the current stack stretched to match" {
-  overlay = coda.overlay(wave(0.0), wave(0.005), 0.005)
-  expect overlay.map(at => at.lag) == List.filled_by(801, i => i - 400).filter(x => x.abs() >= 100)
-  for at in overlay {
+  points = coda.overlay(wave(0.0), wave(0.005), 0.005).points
+  expect points.map(at => at.lag) == List.filled_by(801, i => i - 400).filter(x => x.abs() >= 100)
+  for at in points {
     expect at.reference == wave(0.0)[500 + at.lag] and at.current.is_near(at.reference, 1e-3)
   }
 }
@@ -93,12 +93,15 @@ test "a waveform that's left out doesn't count, however much of it each stack ha
   )
   expect coda.quality(reference, current, 0.0) < 0.0
   expect rest.quality(reference, current, 0.0).is_near(1.0, 1e-12)
-  for at in rest.overlay(reference, current, 0.0) { expect at.current.is_near(at.reference, 1e-12) }
+  for at in rest.overlay(reference, current, 0.0).points {
+    expect at.current.is_near(at.reference, 1e-12)
+  }
+
   expect rest.is_drowned(hum) and not rest.is_drowned(reference)
 }
 
 test "a waveform that's silent, or left out already, takes no more of the coda" {
   var rest = copy coda
   for gain in [0.0, 1.0, -3.0] { rest.leave_out(tone(23.0).map(x => gain * x)) }
-  expect rest.left_out.size == 1 and rest.share_left(0.1) == 0.1 - 1.0 / 602.0
+  expect rest.left_out.size == 1 and rest.band_left().share == 0.1 - 1.0 / 602.0
 }

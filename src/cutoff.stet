@@ -3,57 +3,53 @@
 import math
 
 import ./fft { Complex, Fft }
-import ./scatter { Overlay, significance }
+import ./overlay { Overlay, margin_over_chance }
+import ./passband { Passband }
 
 // A signal that reaches this share of the band's top leaves too little noise above it to matter.
 const high_enough = 0.7
 
-// An overlay with nothing above some frequency, and the share of all frequencies that it has left.
-pub data Filtered { overlay: List<Overlay>, band_share: F64 }
+// Fewer than two independent values on each side of zero would match almost anything.
+const fewest_values = 4.0
 
 // Returns the overlay without the frequencies above its signal, if that ends well short of the
-// band's top. `band_top` and `band_share` are shares of all the frequencies that the lag step can
-// hold.
-pub fn signal_only(overlay: [Overlay], band_top: F64, band_share: F64, quality: F64) -> Filtered? {
-  size = fft.size_for(overlay.size)
+// band's top.
+pub fn signal_only(overlay: Overlay, quality: F64) -> Overlay? {
+  (points, band) = (overlay.points, overlay.band)
+  size = fft.size_for(points.size)
   (transform, bins) = (Fft.new(size), F64(size / 2))
-  count = (band_top * bins).ceil().to_int() else panic("the band is valid")
-  reference = Sides.of(overlay.map(at => at.reference), transform, size, count)
-  current = Sides.of(overlay.map(at => at.current), transform, size, count)
+  count = (band.high * F64(size)).ceil().to_int() else panic("the band is valid")
+  reference = Sides.of(points.map(at => at.reference), transform, size, count)
+  current = Sides.of(points.map(at => at.current), transform, size, count)
 
   // A frequency's leverage grows as its square. The signal ends where the leverage that's shared up
   // to there is farthest above chance.
-  bottom = (band_top - band_share) * bins
-  noise_in_bin = (1.0 - quality) / (band_share * bins)
+  noise_in_bin = (1.0 - quality) / (band.share * bins)
+  values_in_bin = Passband.between(0.0, 1.0 / F64(size)).independent_values(points.size)
   var total = 0.0, chance_variance = 0.0, best_margin = 0.0, end = 0
   for bin in 0..count {
     shared =
       reference.before[bin].dot(current.before[bin]) + reference.after[bin].dot(current.after[bin])
     total += F64(bin).powi(2) * shared / bins
-    if F64(bin) >= bottom {
-      chance_variance += (F64(bin).powi(2) * noise_in_bin).powi(2) * bins / F64(overlay.size)
+    if F64(bin) >= band.low * F64(size) {
+      chance_variance += (F64(bin).powi(2) * noise_in_bin).powi(2) / values_in_bin
     }
 
-    margin = total - significance * chance_variance.sqrt()
+    margin = margin_over_chance(total, chance_variance)
     if margin > best_margin { (best_margin, end) = (margin, bin + 1) }
   }
 
-  // Fewer than two independent values on each side would match almost anything.
-  share_left = (F64(end) - bottom) / bins
-  if F64(end) > high_enough * F64(count) or share_left * F64(overlay.size) < 4.0 { return none }
-
-  (expected, found) = (
-    reference.below(end, transform, size, overlay.size),
-    current.below(end, transform, size, overlay.size),
-  )
-  Filtered {
-    overlay: List.filled_by(overlay.size, i => Overlay {
-      ..overlay[i],
-      reference: expected[i],
-      current: found[i],
-    }),
-    band_share: share_left,
+  signal = Passband.between(band.low, F64(end) / F64(size))
+  if F64(end) > high_enough * F64(count) or signal.independent_values(points.size) < fewest_values {
+    return none
   }
+
+  Overlay.of(
+    points.map(at => at.lag),
+    reference.below(end, transform, size, points.size),
+    current.below(end, transform, size, points.size),
+    signal,
+  )
 }
 
 // The spectra of a coda's lags before zero and after it, with the whole scaled to an energy of 1.

@@ -22,7 +22,7 @@ pub fn leave_out(edit coda: Coda, reference: Stack, current: Stack, change: F64,
     leave_out_hum(edit coda, spectrum.tones[hum].frequency, max_change)
 
     // So short a coda can't tell a hum from its own waves.
-    if not coda.has_room(reference.band_share()) { return coda.left_out.truncate(earlier) }
+    if not coda.has_room() { return coda.left_out.truncate(earlier) }
   }
 }
 
@@ -73,9 +73,9 @@ fn Spectrum.of(coda: Coda, reference: Stack, current: Stack, change: F64) -> Spe
   excess = minus(found, expected, 1.0)
   mismatch = unit(minus(excess, move, math.dot(excess, move)), harmless_mismatch)
 
-  (size, (low, high)) = (fft.size_for(4 * coda.last), reference.band_in_steps())
-  first = (low * F64(size)).to_int() else panic("the band is valid")
-  count = ((high * F64(size)).to_int() else panic("the band is valid")) + 2 - first
+  (size, band) = (fft.size_for(4 * coda.last), coda.band)
+  first = (band.low * F64(size)).to_int() else panic("the band is valid")
+  count = ((band.high * F64(size)).to_int() else panic("the band is valid")) + 2 - first
   (transform, lags) = (Fft.new(size), coda.lags())
   [before, after, moves, mismatches] = [expected, unmoved, move, mismatch].map(values => {
     // Phases are taken at lag 0, so the negative lags wrap around to the end.
@@ -95,7 +95,7 @@ fn Spectrum.of(coda: Coda, reference: Stack, current: Stack, change: F64) -> Spe
     // grows as the square of its frequency. So its share is the mean of those two.
     (a, b) = (before[i].scaled((1.0 + squares[i] / mean_square) / 2.0), after[i])
     frequency = F64(first + i) / F64(size)
-    is_spared = min(frequency - low, high - frequency) < spared_end * (high - low)
+    is_spared = min(frequency - band.low, band.high - frequency) < spared_end * band.width()
     Tone {
       frequency,
       matched: a.dot(b),
@@ -105,7 +105,7 @@ fn Spectrum.of(coda: Coda, reference: Stack, current: Stack, change: F64) -> Spe
     }
   })
 
-  values = F64(lags.size) * coda.share_left(reference.band_share())
+  values = coda.band_left().independent_values(lags.size)
   Spectrum { tones, overlap: F64(size) / F64(lags.size), values }
 }
 

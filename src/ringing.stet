@@ -31,17 +31,16 @@ pub fn leave_out(edit coda: Coda, reference: Stack) {
 
 // The wave's own flank may reach into the coda, and doesn't count against it.
 fn is_strong(coda: Coda, stack: Stack, peak: Int) -> Bool {
-  (low, high) = stack.band_in_steps()
   coda.lags().all(lag => {
-    F64((lag - peak).abs()) * (high - low) < 1.0
+    F64((lag - peak).abs()) * coda.band.width() < 1.0
       or stack.at(peak).abs() > strong * stack.at(lag).abs()
   })
 }
 
 fn leave_out_wave(edit coda: Coda, stack: Stack, peak: Int) {
-  (lags, (low, high)) = (coda.lags(), stack.band_in_steps())
-  quarter_cycle = (0.25 / high).to_int() else panic("a coda lasts a cycle")
-  wave = spectra.lone_wave(low, high, coda.first + coda.last + 2 * quarter_cycle)
+  (lags, band) = (coda.lags(), coda.band)
+  quarter_cycle = (0.25 / band.high).to_int() else panic("a coda lasts a cycle")
+  wave = spectra.lone_wave(band.low, band.high, coda.first + coda.last + 2 * quarter_cycle)
 
   // A stretch moves each value by its lag, and ringing falls short of that by how far it is from
   // the wave.
@@ -50,7 +49,7 @@ fn leave_out_wave(edit coda: Coda, stack: Stack, peak: Int) {
     F64(lag) * F64(lag - peak) * (stack.at(peak) * wave[(lag - peak).abs()]).powi(2)
   })
 
-  values = F64(lags.size) * stack.band_share()
+  values = band.independent_values(lags.size)
   if lost <= leverage * min(harmless_share, harmless_values / values) { return }
 
   // Four copies, a quarter of a cycle apart, can make up any strength and phase at each end of the

@@ -2,19 +2,14 @@
 
 import math
 
-import ./cutoff { Filtered }
+import ./cutoff
+import ./overlay { Overlay, margin_over_chance }
 
 // The search finds a stretch no more closely than this, even without noise.
 pub const min_error = 1e-6
 
 // This is wider than any search, so it means that the stacks say nothing of the change.
 const no_information = 1.0
-
-// Leverage counts as the signal's if it's this many standard deviations above what noise gives.
-pub const significance = 5.0
-
-// The two stacks' values at one lag of the coda, once the current one is stretched to match.
-pub data Overlay { lag: Int, reference: F64, current: F64 }
 
 // A stretch that was tried, and how well it matched.
 pub data Trial { change: F64, quality: F64 }
@@ -24,24 +19,27 @@ pub data Trial { change: F64, quality: F64 }
 // leverage.
 data Move { distance: F64, reference: F64, current: F64 }
 
+// How an overlay's quality depends on the stretch.
+data Shape {
+  // The quality as the stacks lie, and how fast a stretch changes it.
+  quality: F64,
+  tilt: F64,
+  // These are in order of their distance.
+  moves: List<Move>,
+}
+
 // Returns one standard deviation of the best change. Whatever doesn't match is taken as noise
-// that's even over the lags, and over a band that's `band_share` of all the frequencies and ends at
-// `band_top` of them. It can move the peak in quality, or make it the wrong one among its `rivals`.
-pub fn error_of(
-  overlay: [Overlay],
-  band_top: F64,
-  band_share: F64,
-  best: Trial,
-  rivals: [Trial],
-) -> F64 {
+// that's even over the overlay's lags and band. It can move the peak in quality, or make it the
+// wrong one among its `rivals`.
+pub fn error_of(overlay: Overlay, best: Trial, rivals: [Trial]) -> F64 {
   claim 1e-6 <= result <= 1.0
 
-  within_peak = match cutoff.signal_only(overlay, band_top, band_share, best.quality) {
+  within_peak = match cutoff.signal_only(overlay, best.quality) {
     some(signal) => distance_from_signal(signal, best.change)
-    none => shift_of_peak(overlay, band_share, best)
+    none => shift_of_peak(overlay, Shape.of(overlay).moves, best)
   }
 
-  bounded(within_peak.hypot(skip_between_peaks(best, rivals, F64(overlay.size) * band_share)))
+  bounded(within_peak.hypot(skip_between_peaks(best, rivals, overlay.independent_values())))
 }
 
 // Returns the error of a change that moved by `correction` when part of the coda was left out. That
@@ -79,60 +77,52 @@ fn skip_between_peaks(best: Trial, rivals: [Trial], independent_values: F64) -> 
 fn unexplained(quality: F64) -> F64 { max(1.0 - quality * quality, F64.epsilon()) }
 
 // Noise tilts a peak, and moves its top by that tilt over its curvature.
-fn shift_of_peak(overlay: [Overlay], band_share: F64, peak: Trial) -> F64 {
+fn shift_of_peak(overlay: Overlay, moves: [Move], peak: Trial) -> F64 {
   quality = peak.quality
 
   // Noise keeps its leverage where the signal has died away, so a noisy stack has an excess.
-  moves = moves_of(overlay)
   expected = math.sum_of(moves, move => move.reference * move.current) / quality
   in_reference = max(math.sum_of(moves, move => move.reference.powi(2)) - expected, 0.0)
   in_current = max(math.sum_of(moves, move => move.current.powi(2)) - expected, 0.0)
-  curvature = shared_leverage(moves, (in_reference * in_current).sqrt(), band_share)
+  curvature = shared_leverage(moves, (in_reference * in_current).sqrt(), overlay.band.share)
   if curvature <= 0.0 { return no_information }
 
   // Each stack's noise tilts the peak through the signal, and through the other's noise.
   through_signal = curvature / quality
   through_noise = harmonic_mean(in_reference, in_current) / (1.0 + quality)
-  noise = unexplained(quality) / (F64(overlay.size) * band_share)
+  noise = unexplained(quality) / overlay.independent_values()
   (1.0 + peak.change) * (noise * (through_signal + through_noise)).sqrt() / curvature
 }
 
 // Noise above the signal's frequencies ripples the peak in quality, and the search stops on a
 // ripple. That's far sharper than the peak, so its shape says nothing of the error. Instead, this
 // finds how far away the signal alone has its top, and adds the error of that.
-fn distance_from_signal(signal: Filtered, change: F64) -> F64 {
-  overlay = signal.overlay
-  scale = math.sum_of(overlay, at => at.reference.powi(2)).sqrt()
-    * math.sum_of(overlay, at => at.current.powi(2)).sqrt()
-  var tilt = 0.0
-  for i in 1..overlay.size {
-    (before, after) = (overlay[i - 1], overlay[i])
-    if after.lag != before.lag + 1 { continue }
-
-    turn = before.reference * after.current - after.reference * before.current
-    tilt += (F64(before.lag) + 0.5) * turn / (2.0 * scale)
-  }
-
-  curvature = math.sum_of(moves_of(overlay), move => move.reference * move.current)
+fn distance_from_signal(signal: Overlay, change: F64) -> F64 {
+  shape = Shape.of(signal)
+  curvature = math.sum_of(shape.moves, move => move.reference * move.current)
   if curvature <= 0.0 { return no_information }
 
-  offset = tilt / curvature
-  quality = math.sum_of(overlay, at => at.reference * at.current) / scale + tilt * offset / 2.0
-  shift_of_peak(overlay, signal.band_share, Trial { change, quality })
-    .hypot((1.0 + change) * offset)
+  offset = shape.tilt / curvature
+  top = Trial { change, quality: shape.quality + shape.tilt * offset / 2.0 }
+  shift_of_peak(signal, shape.moves, top).hypot((1.0 + change) * offset)
 }
 
-// Returns the moves in order of their distance. Slopes are taken between neighbors in the coda, so
-// that no lag outside it counts.
-fn moves_of(overlay: [Overlay]) -> List<Move> {
-  reference_size = math.sum_of(overlay, at => at.reference.powi(2)).sqrt()
-  current_size = math.sum_of(overlay, at => at.current.powi(2)).sqrt()
-  var moves = List<Move>()
-  for i in 1..overlay.size {
-    (before, after) = (overlay[i - 1], overlay[i])
+// Slopes are taken between neighbors in the coda, so that no lag outside it counts.
+fn Shape.of(overlay: Overlay) -> Shape {
+  points = overlay.points
+  reference_size = math.sum_of(points, at => at.reference.powi(2)).sqrt()
+  current_size = math.sum_of(points, at => at.current.powi(2)).sqrt()
+  scale = reference_size * current_size
+  var moves = List<Move>(), tilt = 0.0
+  for i in 1..points.size {
+    (before, after) = (points[i - 1], points[i])
     if after.lag != before.lag + 1 { continue }
 
-    distance = (F64(before.lag) + 0.5).abs()
+    middle = F64(before.lag) + 0.5
+    turn = before.reference * after.current - after.reference * before.current
+    tilt += middle * turn / (2.0 * scale)
+
+    distance = middle.abs()
     moves.push(Move {
       distance,
       reference: distance * (after.reference - before.reference) / reference_size,
@@ -141,7 +131,7 @@ fn moves_of(overlay: [Overlay]) -> List<Move> {
   }
 
   moves.sort_by(move => move.distance)
-  moves
+  Shape { quality: math.sum_of(points, at => at.reference * at.current) / scale, tilt, moves }
 }
 
 // Returns the leverage that the stacks share, out to where their signal dies away. Past there, the
@@ -153,7 +143,7 @@ fn shared_leverage(moves: [Move], noise_leverage: F64, band_share: F64) -> F64 {
   for move in moves {
     total += move.reference * move.current
     chance_variance += (noise_power * move.distance.powi(2)).powi(2) / band_share
-    margin = total - significance * chance_variance.sqrt()
+    margin = margin_over_chance(total, chance_variance)
     if margin > best_margin { (best_margin, best) = (margin, total) }
   }
 

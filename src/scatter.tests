@@ -1,6 +1,8 @@
 import math { tau }
 import random
 
+import ./overlay { Point }
+import ./passband { Passband }
 import ./rocks { dying, lag_step, measured, scaled, with_no_windows }
 import ./settings { Band }
 import ./stacks { Stack }
@@ -139,11 +141,12 @@ test "the error doesn't depend on how strong either stack is, or on the units of
 
 test "stacks that a stretch doesn't move, or moves apart, say nothing of the change" {
   slope = each(0.0, 0.01)
-  overlay = List.filled_by(50, lag => {
-    Overlay { lag, reference: 1.0 + slope * F64(lag), current: 1.0 - slope * F64(lag) }
+  points = List.filled_by(50, lag => {
+    Point { lag, reference: 1.0 + slope * F64(lag), current: 1.0 - slope * F64(lag) }
   })
 
-  expect error_of(overlay, 0.125, 0.075, Trial { change: 0.0, quality: each(0.9, 1.0) }, []) == 1.0
+  overlay = Overlay { points, band: Passband.between(0.025, 0.0625) }
+  expect error_of(overlay, Trial { change: 0.0, quality: each(0.9, 1.0) }, []) == 1.0
 }
 
 // Returns the current stack for a change, with one draw of noise of this size.

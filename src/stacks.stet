@@ -33,16 +33,8 @@ pub fn Stack.is_like(self, other: Stack) -> Bool {
     and (@values.is_empty() or other.values.is_empty() or @values.size == other.values.size)
 }
 
-// Returns the band's width, as a share of all the frequencies that the lag step can hold.
-pub fn Stack.band_share(self) -> F64 { 2.0 * (@band.high_hz - @band.low_hz) * @lag_step_seconds }
-
 // Returns the value at a lag, which is counted in lag steps.
 pub fn Stack.at(self, lag: Int) -> F64 { @values[@values.size / 2 + lag] }
-
-// Returns the band's ends, in cycles for each lag step.
-pub fn Stack.band_in_steps(self) -> (F64, F64) {
-  (@band.low_hz * @lag_step_seconds, @band.high_hz * @lag_step_seconds)
-}
 
 // Whether this is one recording against itself, at any gain. Only that has all its phases in step
 // at lag 0. Whitening leaves nothing but phases, so such a stack is the same whatever the rock

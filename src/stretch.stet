@@ -2,6 +2,7 @@
 
 import ./coda { Coda }
 import ./hums
+import ./passband { Passband }
 import ./problems { Problem }
 import ./ringing
 import ./scatter { Trial }
@@ -59,7 +60,7 @@ export fn measure(reference: Stack, current: Stack, search: Search) -> Measureme
       and current.is_valid()
       and current.is_like(reference)
       and is_sensible(search, reference.band)
-      and lags_asked_for(search, reference.lag_step_seconds) is some(coda)
+      and lags_asked_for(search, reference) is some(coda)
       and (reference.windows.used == 0
         or current.windows.used == 0
         or not coda.reach(search.max_change) > F64(current.values.size / 2)))
@@ -86,7 +87,7 @@ export fn measure(reference: Stack, current: Stack, search: Search) -> Measureme
 
   // Leaving part of the coda out never gives a change where the whole coda gave none.
   claim if succeeds and result is :measured(_) {
-    lags_asked_for(search, reference.lag_step_seconds) is some(coda)
+    lags_asked_for(search, reference) is some(coda)
       and judge(coda, reference, current, search.max_change, search.min_quality) is :measured(_)
   }
 
@@ -121,7 +122,7 @@ export fn measure(reference: Stack, current: Stack, search: Search) -> Measureme
       and result is :unmeasured(why)
       and why.reason is :poor_match
       and search.max_change < 0.05 {
-    lags_asked_for(search, reference.lag_step_seconds) is some(coda)
+    lags_asked_for(search, reference) is some(coda)
       and coda.quality(reference.values, current.values, 0.05) < search.min_quality
       and coda.quality(reference.values, current.values, slowest_look(reference, search))
         < search.min_quality
@@ -169,10 +170,11 @@ pub proof fn max_error_only_withholds(reference: Stack, current: Stack, search: 
 }
 
 // The lags from the first at or after the caller's start, to the last at or before the end.
-spec fn lags_asked_for(search: Search, step: F64) -> Coda? {
+spec fn lags_asked_for(search: Search, stack: Stack) -> Coda? {
+  step = stack.lag_step_seconds
   first = try (search.coda_start_seconds / step).ceil().to_int()
   last = try (search.coda_end_seconds / step).floor().to_int()
-  Coda { first: try Size.of(first), last: try Size.of(last) }
+  Coda { first: try Size.of(first), last: try Size.of(last), band: Passband.of(stack) }
 }
 
 spec fn is_sensible(search: Search, band: Band) -> Bool {
@@ -185,14 +187,14 @@ spec fn is_sensible(search: Search, band: Band) -> Bool {
 }
 
 spec fn quality_at(reference: Stack, current: Stack, search: Search, change: F64) -> F64 {
-  coda = lags_asked_for(search, reference.lag_step_seconds) else return F64.nan()
+  coda = lags_asked_for(search, reference) else return F64.nan()
   (whole, _) = best_match(coda, reference.values, current.values, search.max_change)
   moving_part(coda, reference, current, whole.change, search.max_change)
     .quality(reference.values, current.values, change)
 }
 
 spec fn slowest_look(stack: Stack, search: Search) -> F64 {
-  coda = lags_asked_for(search, stack.lag_step_seconds) else return F64.nan()
+  coda = lags_asked_for(search, stack) else return F64.nan()
   max(-0.05, coda.slowest_change(stack.values.size / 2))
 }
 
@@ -226,6 +228,7 @@ fn coda_of(search: Search, stack: Stack) -> Coda? {
   Coda {
     first: try Size.of(try (start / stack.lag_step_seconds).ceil().to_int()),
     last: try Size.of(try (end / stack.lag_step_seconds).floor().to_int()),
+    band: Passband.of(stack),
   }
 }
 
@@ -255,9 +258,7 @@ fn judge_twice(
   :measured(whole) = first else return first
   rest = moving_part(coda, reference, current, whole.change, max_change)
   if rest.left_out.is_empty() { return first }
-  if not rest.has_room(reference.band_share()) or rest.is_drowned(reference.values) {
-    return as_no_coda(first)
-  }
+  if not rest.has_room() or rest.is_drowned(reference.values) { return as_no_coda(first) }
 
   second = judge(rest, reference, current, max_change, min_quality)
   match second {
@@ -321,9 +322,7 @@ fn judge(
     :unmeasured(Unmeasured { reason: :at_search_limit, quality: best.quality })
   } else {
     overlay = coda.overlay(reference.values, current.values, best.change)
-    (_, high) = reference.band_in_steps()
-    error =
-      scatter.error_of(overlay, 2.0 * high, coda.share_left(reference.band_share()), best, rivals)
+    error = scatter.error_of(overlay, best, rivals)
     :measured(Match { change: best.change, quality: best.quality, error })
   }
 }

@@ -172,8 +172,10 @@ test "no change of up to 5% is reported as another, whatever the band, coda and 
   }
 }
 
-// The lags that `late` compares, at 16 to the second.
-const late_coda = Coda { first: 16 * 60, last: 16 * 80 }
+// Returns the lags that `late` compares, at 16 to the second.
+fn late_coda(stack: Stack) -> Coda {
+  Coda { first: 16 * 60, last: 16 * 80, band: Passband.of(stack) }
+}
 
 // Returns the best quality from `low` to `high`, in `late_coda`. It crosses that range in `count`
 // steps, and zooms in on every stretch that beats its neighbors. Keep it apart from the library's
@@ -187,7 +189,7 @@ fn plain_best(
   zooms: Int = 7,
 ) -> F64 {
   changes = List.filled_by(count + 1, i => low + (high - low) * F64(i) / F64(count))
-  qualities = changes.map(change => late_coda.quality(before.values, after.values, change))
+  qualities = changes.map(change => late_coda(before).quality(before.values, after.values, change))
 
   var best = -1.0
   for i, quality in qualities {
@@ -207,7 +209,7 @@ fn plain_best(
 // Returns the best qualities inside a search, and beyond it.
 fn plain_bests(before: Stack, after: Stack, limit: F64) -> (F64, F64) {
   // The cubic needs one more value after the place that it reads.
-  slowest = max(-0.05, F64(late_coda.last) / (F64(after.values.size / 2) - 1.001) - 1.0)
+  slowest = max(-0.05, F64(late_coda(before).last) / (F64(after.values.size / 2) - 1.001) - 1.0)
   beyond = max(plain_best(before, after, slowest, -limit), plain_best(before, after, limit, 0.05))
   (plain_best(before, after, -limit, limit), beyond)
 }
@@ -230,7 +232,7 @@ test "the whole coda passes exactly when its match is good, and none beyond the 
   (inside, beyond) = plain_bests(before, after, late.max_change)
 
   // A blend's tones needn't keep in step, so `measure` may go on to leave one out as a hum.
-  whole = judge(late_coda, before, after, late.max_change, late.min_quality)
+  whole = judge(late_coda(before), before, after, late.max_change, late.min_quality)
   expect whole is :measured(_) or measure(before, after, late) == whole
   match whole {
     :measured(found) => expect inside > beyond - 1e-8 and found.quality.is_near(inside, 1e-8)
@@ -442,7 +444,13 @@ test "a hum doesn't pull a change from beyond the limit to inside it" {
   (before, after) = (under_hum(0.0), under_hum(-0.007))
   expect is_doubted(measure(before, after, batch_search), :at_search_limit, "0.96")
 
-  whole = judge(Coda { first: 16 * 10, last: 16 * 50 }, before, after, 0.005, 0.6)
+  whole = judge(
+    Coda { first: 16 * 10, last: 16 * 50, band: Passband.of(before) },
+    before,
+    after,
+    0.005,
+    0.6,
+  )
   expect whole is :measured(found) and (100.0 * found.change).to_fixed(2) == "-0.26"
 }
 

@@ -1,6 +1,6 @@
 // Sums up several pairs' results in one figure.
 
-import ./stretch { Doubt, Match, Measurement }
+import ./measurement { Doubt, Match, Measurement }
 
 // The measured pairs, and those unmeasured for each reason, add up to the number offered.
 pub data PairCounts {

@@ -1,4 +1,4 @@
-import ./stretch { Unmeasured }
+import ./measurement { Unmeasured }
 
 // Returns a result whose change and error are given in percent.
 pub fn percent(change: F64, error: F64) -> Measurement {

@@ -8,16 +8,18 @@
 import math { tau }
 
 import ./coda { Coda }
+import ./comparison { Comparison }
 import ./fft { Complex, Fft }
-import ./stacks { Stack }
 
 const max_hums = 5
 
 // Leaves out each hum, while the coda has room. `change` is the best one with the hums still in.
-pub fn leave_out(edit coda: Coda, reference: Stack, current: Stack, change: F64, max_change: F64) {
+pub fn leave_out(edit comparison: Comparison, change: F64) {
   for so_far in 0..max_hums {
-    spectrum = Spectrum.of(coda, reference, current, change)
+    spectrum = Spectrum.of(comparison, change)
     hum = spectrum.loud_hum(is_first: so_far == 0) else spectrum.lagging_hum() else return
+    max_change = comparison.max_change
+    edit coda = comparison.coda
     earlier = coda.left_out.size
     leave_out_hum(edit coda, spectrum.tones[hum].frequency, max_change)
 
@@ -63,7 +65,8 @@ const harmless_mismatch = 0.001
 // Even good rock lags in the band's fades, so this share of the band is spared at each end.
 const spared_end = 0.12
 
-fn Spectrum.of(coda: Coda, reference: Stack, current: Stack, change: F64) -> Spectrum {
+fn Spectrum.of(comparison: Comparison, change: F64) -> Spectrum {
+  (coda, reference, current) = (comparison.coda, comparison.reference, comparison.current)
   expected = unit(coda.rest_of(coda.unstretched(reference.values)))
   unmoved = unit(coda.rest_of(coda.unstretched(current.values)))
   found = unit(coda.rest_of(coda.stretched(current.values, change)))

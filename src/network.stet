@@ -3,7 +3,7 @@
 import ./figures { Figure, figure_of, is_believable }
 import ./problems { Problem }
 import ./scatter { min_error }
-import ./stretch { Measurement }
+import ./measurement { Measurement }
 
 // What `measure` gave for a pair. Stations count from 0, and the two may be in either order.
 pub data PairResult { first: Int, second: Int, measurement: Measurement }

@@ -1,5 +1,5 @@
 import ./figures { PairCounts, doubted, percent, reads }
-import ./stretch { Doubt, Match }
+import ./measurement { Doubt, Match }
 
 fn pair(first: Int, second: Int, measurement: Measurement) -> PairResult {
   PairResult { first, second, measurement }

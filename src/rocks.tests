@@ -6,7 +6,8 @@ import random
 
 import ./settings { Band }
 import ./stacks { Stack }
-import ./stretch { Match, Search, measure }
+import ./measurement { Match }
+import ./stretch { Search, measure }
 import ./tally { Tally }
 
 pub const lag_step = 1.0 / 16.0

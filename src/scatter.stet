@@ -2,6 +2,7 @@
 
 import math
 
+import ./comparison { Trial }
 import ./cutoff
 import ./overlay { Overlay, margin_over_chance }
 
@@ -10,9 +11,6 @@ pub const min_error = 1e-6
 
 // This is wider than any search, so it means that the stacks say nothing of the change.
 const no_information = 1.0
-
-// A stretch that was tried, and how well it matched.
-pub data Trial { change: F64, quality: F64 }
 
 // How fast a stretch moves each stack's value, this far from lag zero. That's its slope times the
 // distance, with the stack scaled to an energy of 1. A sum of their squares or products is called

@@ -6,7 +6,8 @@ import ./passband { Passband }
 import ./rocks { dying, lag_step, measured, scaled, with_no_windows }
 import ./settings { Band }
 import ./stacks { Stack }
-import ./stretch { Doubt, Match, Search, Unmeasured, measure }
+import ./measurement { Doubt, Match, Unmeasured }
+import ./stretch { Search, measure }
 
 const truth = -0.001
 

@@ -1,5 +1,6 @@
 import math { tau }
 
+import ./measurement { Doubt }
 import ./rocks { blend, chord, lag_step, measured, rock, scaled, steady, with_no_windows }
 
 const usual = Search {
@@ -214,6 +215,17 @@ fn plain_bests(before: Stack, after: Stack, limit: F64) -> (F64, F64) {
   (plain_best(before, after, -limit, limit), beyond)
 }
 
+// Returns the first of `measure`'s two verdicts, for which nothing is left out.
+fn judge_whole_coda(before: Stack, after: Stack, search: Search) -> Measurement {
+  judge(Comparison {
+    reference: before,
+    current: after,
+    coda: coda_of(search, before) else panic("the search is sensible"),
+    max_change: search.max_change,
+    min_quality: search.min_quality,
+  })
+}
+
 test "the whole coda passes exactly when its match is good, and none beyond the limit is as good" (
   seed: u8,
   amount: i16,
@@ -232,7 +244,7 @@ test "the whole coda passes exactly when its match is good, and none beyond the 
   (inside, beyond) = plain_bests(before, after, late.max_change)
 
   // A blend's tones needn't keep in step, so `measure` may go on to leave one out as a hum.
-  whole = judge(late_coda(before), before, after, late.max_change, late.min_quality)
+  whole = judge_whole_coda(before, after, late)
   expect whole is :measured(_) or measure(before, after, late) == whole
   match whole {
     :measured(found) => expect inside > beyond - 1e-8 and found.quality.is_near(inside, 1e-8)
@@ -327,20 +339,6 @@ test "a faint coda is measured as well as a strong one" {
       is :measured(found)
     and found.change.is_near(0.001, 1e-6)
     and found.quality.is_near(1.0, 1e-6)
-}
-
-test "a parabola's top is found between its points, and a level one has it in the middle" {
-  expect peak_offset(0.0, 3.0, 2.0) == 0.25 and peak_offset(1.0, 1.0, 0.0) == -0.5
-  expect peak_offset(1.0, 1.0, 1.0) == 0.0
-}
-
-test "a peak may be at either end, and a level one counts once" {
-  expect peaks_of([3.0, 1.0, 2.0, 2.0, 0.0, 1.0]) == [0, 2, 5] and peaks_of([0.0, 0.0, 0.0]) == [0]
-}
-
-test "a peak at an end has its top no farther out than that" {
-  expect top_of([7.0, 6.0, 1.0], 0) == 0.25 and top_of([1.0, 6.0, 7.0], 2) == 1.75
-  expect top_of([7.0, 5.0, 2.0], 0) == 0.0 and top_of([2.0, 5.0, 7.0], 2) == 2.0
 }
 
 test "a match is poor only below the lowest quality" {
@@ -444,13 +442,7 @@ test "a hum doesn't pull a change from beyond the limit to inside it" {
   (before, after) = (under_hum(0.0), under_hum(-0.007))
   expect is_doubted(measure(before, after, batch_search), :at_search_limit, "0.96")
 
-  whole = judge(
-    Coda { first: 16 * 10, last: 16 * 50, band: Passband.of(before) },
-    before,
-    after,
-    0.005,
-    0.6,
-  )
+  whole = judge_whole_coda(before, after, batch_search)
   expect whole is :measured(found) and (100.0 * found.change).to_fixed(2) == "-0.26"
 }
 

@@ -8,7 +8,8 @@ import ./fft { Complex }
 import ./settings { Band, Layout, Settings }
 import ./spectra { Analyzer, SpectrumPair }
 import ./stacks { Stack }
-import ./stretch { Measurement, Search, measure }
+import ./measurement { Measurement }
+import ./stretch { Search, measure }
 import ./tally { Tally }
 
 // A way from the first station to the second. It's `turned` by this angle at every frequency.

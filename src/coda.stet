@@ -43,6 +43,8 @@ pub fn Coda.rest_of(self, take values: List<F64>) -> List<F64> {
 // are.
 pub fn Coda.band_left(self) -> Passband { @band.narrowed(@left_out.size, @lags().size) }
 
+pub fn Coda.independent_values_left(self) -> F64 { @band_left().independent_values(@lags().size) }
+
 // Whether enough independent values are left. The last few would match almost anything.
 pub fn Coda.has_room(self) -> Bool { @band_left().share >= 0.4 * @band.share }
 

@@ -14,6 +14,10 @@ pub fn Complex.rotated(self, radians: F64) -> Complex {
   Complex { re: @re * cos - @im * sin, im: @re * sin + @im * cos }
 }
 
+pub fn Complex.times(self, other: Complex) -> Complex {
+  Complex { re: @re * other.re - @im * other.im, im: @re * other.im + @im * other.re }
+}
+
 pub fn Complex.dot(self, other: Complex) -> F64 { @re * other.re + @im * other.im }
 
 pub fn Complex.magnitude(self) -> F64 { (@re * @re + @im * @im).sqrt() }

@@ -38,6 +38,10 @@ spec fn is_in_range(found: Match) -> Bool {
   -0.5 <= found.change <= 0.5 and 1e-6 <= found.error < F64.infinity()
 }
 
+spec fn PairCounts.total(self) -> Int {
+  @measured + @no_windows + @poor_match + @at_search_limit + @too_uncertain + @no_coda
+}
+
 // Whether every result is counted once, under its own heading.
 pub spec fn PairCounts.are_of(self, results: [Measurement]) -> Bool {
   @offered == results.size
@@ -63,13 +67,7 @@ pub fn figure_of(results: [Measurement], min_pairs: Int) -> Figure {
 
   // No pair is lost or counted twice.
   claim result.pairs.are_of(results)
-  claim result.pairs.offered
-    == result.pairs.measured
-      + result.pairs.no_windows
-      + result.pairs.poor_match
-      + result.pairs.at_search_limit
-      + result.pairs.too_uncertain
-      + result.pairs.no_coda
+  claim result.pairs.offered == result.pairs.total()
 
   // It's unmeasured exactly when the pairs at the limit outvote the measured ones, or those are
   // few.
@@ -94,13 +92,7 @@ pub fn figure_of(results: [Measurement], min_pairs: Int) -> Figure {
     invariant identical(matches, matches_among(results[..at]))
     invariant pairs.offered == results.size
       and PairCounts { ..pairs, offered: at }.are_of(results[..at])
-    invariant at
-      == pairs.measured
-        + pairs.no_windows
-        + pairs.poor_match
-        + pairs.at_search_limit
-        + pairs.too_uncertain
-        + pairs.no_coda
+    invariant at == pairs.total()
 
     match item {
       :measured(found) => {

@@ -50,6 +50,16 @@ spec fn true_start(layout: Layout, recording: Recording) -> Int {
   nearest.to_int_clamped(-layout.day_size, layout.day_size)
 }
 
+// The first sample of window `index`, by true time.
+spec fn start_of(layout: Layout, recording: Recording, index: Int) -> Int {
+  true_start(layout, recording) + index * layout.window_size
+}
+
+spec fn samples_of(layout: Layout, recording: Recording, index: Int) -> [F32] {
+  start = start_of(layout, recording, index)
+  recording.samples[start..start + layout.window_size]
+}
+
 // Whether any sample from `start` up to `end` is marked as a gap, isn't a number, or is outside the
 // recording.
 pub spec fn is_broken(recording: Recording, start: Int, end: Int) -> Bool {
@@ -59,6 +69,14 @@ pub spec fn is_broken(recording: Recording, start: Int, end: Int) -> Bool {
 spec fn is_missing(recording: Recording, at: Int) -> Bool {
   recording.gaps.any(gap => gap.first <= at < gap.first + gap.count)
     or not (recording.samples.get(at) is some(sample) and sample.is_finite())
+}
+
+spec fn is_acceptable(recording: Recording, day_size: Size) -> Bool {
+  recording.samples.size == day_size
+    and recording.gaps.all(gap => 0 <= gap.first <= gap.first + gap.count <= recording.samples.size)
+    and (recording.ceiling else 1.0) > 0.0
+    and is_floor_sensible(recording)
+    and -3600.0 <= recording.clock_error_seconds <= 3600.0
 }
 
 spec fn is_floor_sensible(recording: Recording) -> Bool {
@@ -76,6 +94,30 @@ spec fn is_flat(samples: [F32], floor: F64?) -> Bool {
 spec fn are_equal(samples: [F32]) -> Bool {
   every a in samples {
     every b in samples { a == b }
+  }
+}
+
+spec fn band_spectrum(analyzer: Analyzer, samples: [F32]) -> [Complex] {
+  analyzer.spectrum(spectra.detrended(samples))
+}
+
+spec fn envelope_of(analyzer: Analyzer, samples: [F32]) -> [F64] {
+  analyzer.envelope_in_band(band_spectrum(analyzer, samples))
+}
+
+// Whether both of the candidate's loudnesses are those of these samples.
+spec fn is_loudness_of(candidate: Candidate, analyzer: Analyzer, samples: [F32]) -> Bool {
+  seconds = analyzer.layout.settings.window_seconds
+  identical(candidate.raw, Loudness.of(spectra.detrended(samples), seconds))
+    and identical(candidate.in_band, Loudness.of_envelope(envelope_of(analyzer, samples), seconds))
+}
+
+// Whether comparing the candidate's two peaks is the same as comparing each swing of these samples.
+spec fn has_peaks_of(candidate: Candidate, analyzer: Analyzer, samples: [F32]) -> Bool {
+  every highest: F64 {
+    (candidate.raw.peak <= highest) == stays_under(spectra.detrended(samples), highest)
+      and (candidate.in_band.peak <= highest)
+        == stays_under(envelope_of(analyzer, samples), highest)
   }
 }
 
@@ -100,31 +142,23 @@ spec fn band_levels(findings: [Finding], ceiling: F64) -> [F64] {
 spec fn is_calm(analyzer: Analyzer, samples: [F32], findings: [Finding], ceiling: F64) -> Bool {
   ratio = analyzer.layout.settings.quake_ratio
   motion = spectra.detrended(samples)
-  envelope = analyzer.envelope_in_band(analyzer.spectrum(motion))
   stays_under(motion, ceiling)
     and stays_under(motion, ratio * median(raw_levels(findings, ceiling)))
-    and stays_under(envelope, ratio * median(band_levels(findings, ceiling)))
+    and stays_under(envelope_of(analyzer, samples), ratio * median(band_levels(findings, ceiling)))
 }
 
 // Returns each of the day's windows, with its whitened spectrum if it's quiet.
 pub fn screen(analyzer: Analyzer, recording: Recording) -> List<Window> fails Problem {
-  spec size = analyzer.layout.window_size
-  spec first = true_start(analyzer.layout, recording)
+  spec layout = analyzer.layout
 
-  claim succeeds
-    == (recording.samples.size == analyzer.layout.day_size
-      and recording.gaps.all(
-        gap => 0 <= gap.first <= gap.first + gap.count <= recording.samples.size
-      )
-      and (recording.ceiling else 1.0) > 0.0
-      and is_floor_sensible(recording)
-      and -3600.0 <= recording.clock_error_seconds <= 3600.0)
-  claim if succeeds { result.size == recording.samples.size / size }
+  claim succeeds == is_acceptable(recording, layout.day_size)
+  claim if succeeds { result.size == recording.samples.size / layout.window_size }
 
   // A window is rejected for a gap exactly when it has one.
   claim if succeeds {
     every i, window in result {
-      (window is :rejected(:gap)) == is_broken(recording, first + i * size, first + i * size + size)
+      start = start_of(layout, recording, i)
+      (window is :rejected(:gap)) == is_broken(recording, start, start + layout.window_size)
     }
   }
 
@@ -132,10 +166,9 @@ pub fn screen(analyzer: Analyzer, recording: Recording) -> List<Window> fails Pr
   // the station's floor.
   claim if succeeds {
     every i, window in result {
-      if window is not :rejected(:gap) {
-        (window is :rejected(:flat))
-          == is_flat(recording.samples[first + i * size..first + i * size + size], recording.floor)
-      }
+      window is :rejected(:gap)
+        or (window is :rejected(:flat))
+          == is_flat(samples_of(layout, recording, i), recording.floor)
     }
   }
 
@@ -144,7 +177,7 @@ pub fn screen(analyzer: Analyzer, recording: Recording) -> List<Window> fails Pr
     findings = examine_all(analyzer, recording)
     every i, window in result {
       if window is :quiet(_) | :rejected(:earthquake) {
-        samples = recording.samples[first + i * size..first + i * size + size]
+        samples = samples_of(layout, recording, i)
         (window is :quiet(_))
           == (is_calm(analyzer, samples, findings, recording.ceiling else F64.infinity())
             and is_calm(analyzer, samples, findings, F64.infinity()))
@@ -154,15 +187,11 @@ pub fn screen(analyzer: Analyzer, recording: Recording) -> List<Window> fails Pr
 
   // Those levels are the windows' own, and a window with a gap, or a flat one, has none.
   claim if succeeds {
-    (findings, seconds) =
-      (examine_all(analyzer, recording), analyzer.layout.settings.window_seconds)
+    findings = examine_all(analyzer, recording)
     findings.size == result.size and every i, finding in findings {
       if finding is :candidate(candidate) {
-        motion = spectra.detrended(recording.samples[first + i * size..first + i * size + size])
-        envelope = analyzer.envelope_in_band(analyzer.spectrum(motion))
         result[i] is :quiet(_) | :rejected(:earthquake)
-          and identical(candidate.raw, Loudness.of(motion, seconds))
-          and identical(candidate.in_band, Loudness.of_envelope(envelope, seconds))
+          and is_loudness_of(candidate, analyzer, samples_of(layout, recording, i))
       } else {
         result[i] is :rejected(:gap) | :rejected(:flat)
       }
@@ -170,29 +199,32 @@ pub fn screen(analyzer: Analyzer, recording: Recording) -> List<Window> fails Pr
   }
 
   // A quiet window has its own spectrum, moved by the part of the clock error that cutting it at
-  // the nearest sample left.
+  // the nearest sample left. With no clock error, the windows start at sample 0, and their spectra
+  // aren't moved at all.
+  claim if succeeds and recording.clock_error_seconds == 0.0 { true_start(layout, recording) == 0 }
   claim if succeeds {
-    exact = recording.clock_error_seconds * analyzer.layout.settings.sample_rate
+    exact = recording.clock_error_seconds * layout.settings.sample_rate
     every i, window in result {
       if window is :quiet(spectrum) {
-        motion = spectra.detrended(recording.samples[first + i * size..first + i * size + size])
-        own = analyzer.whitened(analyzer.spectrum(motion))
-        identical(spectrum, clock.advanced(analyzer.layout, own, exact - exact.round()))
+        own = analyzer.whitened(band_spectrum(analyzer, samples_of(layout, recording, i)))
+        identical(spectrum, clock.advanced(layout, own, exact - exact.round()))
+          and (recording.clock_error_seconds != 0.0 or identical(spectrum, own))
       }
     }
   }
 
-  // With no clock error, the windows start at sample 0, and their spectra aren't moved at all.
-  claim if succeeds and recording.clock_error_seconds == 0.0 {
-    first == 0 and every i, window in result {
-      if window is :quiet(spectrum) {
-        motion = spectra.detrended(recording.samples[i * size..i * size + size])
-        identical(spectrum, analyzer.whitened(analyzer.spectrum(motion)))
-      }
-    }
-  }
+  check(recording, analyzer.layout.day_size)
+  findings = examine_all(analyzer, recording)
 
-  day_size = analyzer.layout.day_size
+  // A window has to pass against two backgrounds. Shaking that's over the ceiling can raise the
+  // whole day's, and leaving it out can leave little but a tremor that's under the ceiling.
+  ratio = analyzer.layout.settings.quake_ratio
+  whole_day = thresholds_for(findings, ratio, F64.infinity())
+  under_ceiling = thresholds_for(findings, ratio, recording.ceiling else F64.infinity())
+  findings.map(finding => judge(finding, whole_day, under_ceiling))
+}
+
+fn check(recording: Recording, day_size: Size) fails Problem {
   if recording.samples.size != day_size { fail :wrong_sample_count }
 
   // A gap outside the day is probably in the wrong units, so the real one would be averaged.
@@ -203,46 +235,6 @@ pub fn screen(analyzer: Analyzer, recording: Recording) -> List<Window> fails Pr
   }
 
   if not recording.clock_error_seconds.abs() <= clock.max_error_seconds { fail :bad_clock_error }
-
-  // A window has to pass against two backgrounds. Shaking that's over the ceiling can raise the
-  // whole day's, and leaving it out can leave little but a tremor that's under the ceiling.
-  (findings, ratio) = (examine_all(analyzer, recording), analyzer.layout.settings.quake_ratio)
-  whole_day = thresholds_for(findings, ratio, F64.infinity())
-  under_ceiling = thresholds_for(findings, ratio, recording.ceiling else F64.infinity())
-
-  // Each finding is from its window by true time, and only a gap reaches outside the recording.
-  spec lead = Lead.new(analyzer.layout, recording.clock_error_seconds)
-  prove lead.whole == first
-  prove every i, finding in findings {
-    identical(finding, examine(analyzer, recording, first + i * size, lead.fraction))
-  }
-
-  prove every i, finding in findings {
-    if finding is not :rejected(:gap) { 0 <= first + i * size <= recording.samples.size - size }
-  }
-
-  // A window's peaks are from its own samples.
-  prove every i, finding in findings {
-    if finding is :candidate(window) {
-      motion = spectra.detrended(recording.samples[first + i * size..first + i * size + size])
-      envelope = analyzer.envelope_in_band(analyzer.spectrum(motion))
-      seconds = analyzer.layout.settings.window_seconds
-      identical(window.raw, Loudness.of(motion, seconds))
-        and identical(window.in_band, Loudness.of_envelope(envelope, seconds))
-    }
-  }
-
-  // Comparing a window's two peaks is the same as comparing each of its swings.
-  prove every i, finding in findings {
-    if finding is :candidate(window) {
-      samples = recording.samples[first + i * size..first + i * size + size]
-      is_quiet(window, whole_day) == is_calm(analyzer, samples, findings, whole_day.ceiling)
-        and is_quiet(window, under_ceiling)
-          == is_calm(analyzer, samples, findings, under_ceiling.ceiling)
-    }
-  }
-
-  findings.map(finding => judge(finding, whole_day, under_ceiling))
 }
 
 fn is_within(gap: Gap, day_size: Size) -> Bool {
@@ -250,6 +242,21 @@ fn is_within(gap: Gap, day_size: Size) -> Bool {
 }
 
 fn examine_all(analyzer: Analyzer, recording: Recording) -> List<Finding> {
+  spec layout = analyzer.layout
+
+  // Each finding is from its own window, by true time.
+  claim every i, finding in result {
+    lead = Lead.new(layout, recording.clock_error_seconds)
+    identical(finding, examine(analyzer, recording, start_of(layout, recording, i), lead.fraction))
+  }
+
+  claim every i, finding in result {
+    if finding is :candidate(candidate) {
+      samples = samples_of(layout, recording, i)
+      is_loudness_of(candidate, analyzer, samples) and has_peaks_of(candidate, analyzer, samples)
+    }
+  }
+
   lead = Lead.new(analyzer.layout, recording.clock_error_seconds)
   parallel.filled_by(analyzer.layout.window_count(), index => {
     examine(analyzer, recording, lead.whole + index * analyzer.layout.window_size, lead.fraction)
@@ -267,8 +274,7 @@ fn examine(analyzer: Analyzer, recording: Recording, start: Int, fraction: F64) 
   }
 
   claim if result is :candidate(candidate) {
-    motion = spectra.detrended(recording.samples[start..start + size])
-    own = analyzer.whitened(analyzer.spectrum(motion))
+    own = analyzer.whitened(band_spectrum(analyzer, recording.samples[start..start + size]))
     identical(candidate.spectrum, clock.advanced(analyzer.layout, own, fraction))
   }
 

@@ -20,6 +20,11 @@ pub fn Coda.lags(self) -> List<Int> {
   List.filled_by(2 * @last + 1, i => i - @last).filter(lag => lag.abs() >= @first)
 }
 
+// Returns how many lags there are. Lag 0 counts once.
+pub fn Coda.size(self) -> Size {
+  2 * (@last + 1 - @first) - if @first == 0 { 1 } else { 0 }
+}
+
 // Leaves out a waveform, which has a value for every lag.
 pub fn Coda.leave_out(edit self, waveform: [F64]) {
   // If it's nearly left out already, much of what one pass leaves is rounding.
@@ -41,9 +46,9 @@ pub fn Coda.rest_of(self, take values: List<F64>) -> List<F64> {
 // Each waveform that's left out takes one of the coda's independent values. This returns a band
 // with as many as remain, as if they'd all come off its bottom, whatever their real frequencies
 // are.
-pub fn Coda.band_left(self) -> Passband { @band.narrowed(@left_out.size, @lags().size) }
+pub fn Coda.band_left(self) -> Passband { @band.narrowed(@left_out.size, @size()) }
 
-pub fn Coda.independent_values_left(self) -> F64 { @band_left().independent_values(@lags().size) }
+pub fn Coda.independent_values_left(self) -> F64 { @band_left().independent_values(@size()) }
 
 // Whether enough independent values are left. The last few would match almost anything.
 pub fn Coda.has_room(self) -> Bool { @band_left().share >= 0.4 * @band.share }

@@ -23,6 +23,7 @@ test "reading in runs gives what reading each place by itself does" (amount: i16
   (short, stack) = (Coda { ..coda, first: Int(first) % 240, last: 240 }, wave(0.0))
   change = each(0.5, 0.005, 1e-17) * F64(amount) / 32768.0
   (lags, values) = (short.lags(), short.stretched(stack, change))
+  expect short.size() == lags.size
   expect values.size == lags.size and short.unstretched(stack) == lags.map(lag => stack[500 + lag])
   for i, lag in lags {
     expect values[i].is_near(value_at(stack, 500.0 + F64(lag) / (1.0 + change)), 1e-12)

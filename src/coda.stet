@@ -25,6 +25,14 @@ pub fn Coda.size(self) -> Size {
   2 * (@last + 1 - @first) - if @first == 0 { 1 } else { 0 }
 }
 
+// Whether this has the lags and the band of `whole`, and leaves out at least as many waveforms.
+pub spec fn Coda.is_part_of(self, whole: Coda) -> Bool {
+  @first == whole.first
+    and @last == whole.last
+    and identical(@band, whole.band)
+    and @left_out.size >= whole.left_out.size
+}
+
 // Leaves out a waveform, which has a value for every lag.
 pub fn Coda.leave_out(edit self, waveform: [F64]) {
   // If it's nearly left out already, much of what one pass leaves is rounding.

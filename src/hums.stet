@@ -15,6 +15,8 @@ const max_hums = 5
 
 // Leaves out each hum, while the coda has room. `change` is the best one with the hums still in.
 pub fn leave_out(edit comparison: Comparison, change: F64) {
+  claim comparison.coda.is_part_of((old comparison).coda)
+
   for so_far in 0..max_hums {
     tones = Tones.of(comparison, change)
     values = comparison.coda.independent_values_left()
@@ -33,6 +35,8 @@ const covered_change = 0.01
 
 // Leaves out a few close tones, which can make up a hum that swells or fades along the lags.
 fn without_hum(take coda: Coda, frequency: F64, max_change: F64) -> Coda {
+  claim result.is_part_of(old coda)
+
   (lags, spacing) = (coda.lags(), 1.0 / (3.0 * F64(coda.last)))
   moved = frequency * min(max_change, covered_change) / spacing
   reach = 2 + (moved.to_int() else panic("the coda is within the stack"))

@@ -40,6 +40,10 @@ pub fn of(whole: Comparison) -> Measurement {
 // What doesn't move with the rock matches whatever the rock does. So if the coda has any of that,
 // the match that was `first` found in all of it is measured again without it.
 fn judge_moving_part(whole: Comparison, first: Match) -> Measurement {
+  claim if result is :measured(found) and is_convincing(whole, first) {
+    is_convincing(Comparison { ..whole, coda: moving_part(whole, first.change) }, found)
+  }
+
   rest = moving_part(whole, first.change)
   if rest.left_out.is_empty() { return :measured(first) }
   if not rest.has_room() or rest.is_drowned(whole.reference.values) {
@@ -58,7 +62,7 @@ fn judge_moving_part(whole: Comparison, first: Match) -> Measurement {
 
 // Returns the coda without what doesn't move with the rock. `change` is the best for all of it.
 pub fn moving_part(take comparison: Comparison, change: F64) -> Coda {
-  claim result.first == (old comparison).coda.first and result.last == (old comparison).coda.last
+  claim result.is_part_of((old comparison).coda)
 
   ringing.leave_out(edit comparison.coda, comparison.reference)
   hums.leave_out(edit comparison, change)

@@ -24,6 +24,12 @@ run hosts/c/batch.c > dist/batch.csv &
 status=0
 wait $! && awk -f test/c/batch.awk dist/batch.csv || { echo "the batch job failed"; status=1; }
 
+# README.md's lines of CSV are indented, and begin with a day's number or the word "day".
+if grep -E '^    (day|[0-9]+),' README.md | cut -c5- | grep -Fxv -f dist/batch.csv; then
+  echo "README.md shows those lines, but the batch job doesn't print them"
+  status=1
+fi
+
 for job in $started; do
   wait "${job%:*}" || { echo "test/c/${job#*:}.c failed:"; status=1; }
   cat "dist/${job#*:}.log"

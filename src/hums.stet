@@ -60,10 +60,11 @@ fn loud_hum(tones: Tones, independent_values: F64, is_first: Bool) -> F64? {
   cluster = try Cluster.loudest(tones)
   if cluster.is_narrow_band() { return none }
 
+  spread = cluster.in_step / tones.overlap
+  loud = max(loud_share, loud_values / independent_values)
+
   // The first hum has to stand out from what scattered waves do by chance. A later one may be the
   // edge of one that's been found, so it's taken at face value.
-  (spread, loud) =
-    (cluster.in_step / tones.overlap, max(loud_share, loud_values / independent_values))
   is_loud = if is_first {
     max(cluster.middle.matched, cluster.beyond_chance(spread)) > loud * cluster.louder_by_chance()
   } else {

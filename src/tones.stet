@@ -28,21 +28,18 @@ pub data Tones { all: List<Tone>, overlap: F64 }
 // Returns the tones of what's left of the coda, with the current stack stretched for `change`.
 pub fn Tones.of(comparison: Comparison, change: F64) -> Tones {
   (waves, bins) = (Waves.of(comparison, change), Bins.of(comparison.coda))
-  (reference, current) =
-    (weighted(bins.spectrum(waves.reference), bins), bins.spectrum(waves.current))
+  reference = weighted(bins.spectrum(waves.reference), bins)
+  current = bins.spectrum(waves.current)
   (move, mismatch) = (bins.spectrum(waves.move), bins.spectrum(waves.mismatch))
   all = List.filled_by(bins.count, i => {
     frequency = F64(bins.first + i) / F64(bins.size)
+    is_spared = is_near_end(frequency, comparison.coda.band)
     Tone {
       frequency,
       matched: reference[i].dot(current[i]),
       phase: reference[i].times(current[i]),
       moved: move[i].dot(move[i]),
-      overshoot: if is_spared(frequency, comparison.coda.band) {
-        0.0
-      } else {
-        move[i].dot(mismatch[i])
-      },
+      overshoot: if is_spared { 0.0 } else { move[i].dot(mismatch[i]) },
     }
   })
 
@@ -67,7 +64,7 @@ fn weighted(spectrum: [Complex], bins: Bins) -> List<Complex> {
 // Even good rock lags in the band's fades, so this share of the band is spared at each end.
 const spared_end = 0.12
 
-fn is_spared(frequency: F64, band: Passband) -> Bool {
+fn is_near_end(frequency: F64, band: Passband) -> Bool {
   min(frequency - band.low, band.high - frequency) < spared_end * band.width()
 }
 

@@ -1,7 +1,10 @@
 # Notes
 
 ## Open questions
-None.
+- Should an error use the band's true bottom when ringing or a hum was left out? Today, what's left out
+  counts as coming off the bottom (`Coda.band_left`), which affects where the signal is taken to end. The
+  true bottom changed about 1 answer in 100 on drawn stacks, with errors from 0.35 to 2.6 times today's.
+  It isn't known which is nearer to the real scatter, so today's answers stand.
 
 ## Rules that must always hold
 1. A window with a gap or a large earthquake at either station never enters an average.
